@@ -1,0 +1,144 @@
+// Units of measure. An amount is kept in its dimension's base unit, exactly, so equal quantities
+// are `==` however they were written.
+import unicode
+import ./ratio { Ratio }
+
+pub type Dimension =
+  | temperature
+  | pressure
+  | time
+  | length
+  | power
+  | voltage
+  | current
+  | frequency
+  | gas_flow
+  | energy
+  | energy_per_area
+  | count_per_area
+  | plain_number
+  | other(symbol: Text)  // A unit that isn't listed below, such as rpm, converts only to itself.
+
+// A reading of x in this unit is `x * size + zero` in the base unit.
+pub data Unit {
+  symbol: Text,
+  aliases: List<Text> = [],
+  dimension: Dimension,
+  size: Ratio,
+  zero: Ratio = Ratio(0),
+}
+
+// `spellings` begins with the one that's printed. They're in NFKC, which turns ℃ into °C, ㎛ into
+// μm and cm² into cm2. Case matters, since mW isn't MW.
+fn listed(dimension: Dimension, spellings: Str, size: Ratio, zero: Ratio = Ratio(0)) -> Unit {
+  words = spellings.words().map(word => copy word)
+  Unit { symbol: words[0], aliases: words[1..], dimension, size, zero }
+}
+
+const known_units: List<Unit> = [
+  listed(:temperature, "°C C degC 도", Ratio(1), zero: Ratio(27_315, 100)),
+  listed(:temperature, "K", Ratio(1)),
+  listed(:temperature, "°F F degF", Ratio(5, 9), zero: Ratio(45_967, 180)),
+  listed(:pressure, "Pa", Ratio(1)),
+  listed(:pressure, "mPa", Ratio(1, 1000)),
+  listed(:pressure, "hPa", Ratio(100)),
+  listed(:pressure, "kPa", Ratio(1000)),
+  listed(:pressure, "MPa", Ratio(1_000_000)),
+  listed(:pressure, "mbar", Ratio(100)),
+  listed(:pressure, "bar", Ratio(100_000)),
+  listed(:pressure, "Torr torr", Ratio(101_325, 760)),
+  listed(:pressure, "mTorr mtorr", Ratio(101_325, 760_000)),
+  listed(:pressure, "atm", Ratio(101_325)),
+  listed(:pressure, "psi", Ratio(44_482_216_152_605, 6_451_600_000)),
+  listed(:time, "s sec 초", Ratio(1)),
+  listed(:time, "ms", Ratio(1, 1000)),
+  listed(:time, "μs us", Ratio(1, 1_000_000)),
+  listed(:time, "min 분", Ratio(60)),
+  listed(:time, "h hr 시간", Ratio(3600)),
+  listed(:length, "nm", Ratio(1)),
+  listed(:length, "Å angstrom", Ratio(1, 10)),
+  listed(:length, "μm um", Ratio(1000)),
+  listed(:length, "mil mils", Ratio(25_400)),
+  listed(:length, "mm", Ratio(1_000_000)),
+  listed(:length, "cm", Ratio(10_000_000)),
+  listed(:length, "m", Ratio(1_000_000_000)),
+  listed(:power, "W", Ratio(1)),
+  listed(:power, "mW", Ratio(1, 1000)),
+  listed(:power, "kW", Ratio(1000)),
+  listed(:voltage, "V", Ratio(1)),
+  listed(:voltage, "mV", Ratio(1, 1000)),
+  listed(:voltage, "kV", Ratio(1000)),
+  listed(:current, "A", Ratio(1)),
+  listed(:current, "mA", Ratio(1, 1000)),
+  listed(:current, "μA uA", Ratio(1, 1_000_000)),
+  listed(:frequency, "Hz", Ratio(1)),
+  listed(:frequency, "kHz", Ratio(1000)),
+  listed(:frequency, "MHz", Ratio(1_000_000)),
+  listed(:frequency, "GHz", Ratio(1_000_000_000)),
+  listed(:gas_flow, "sccm SCCM", Ratio(1)),
+  listed(:gas_flow, "slm SLM slpm", Ratio(1000)),
+  listed(:energy, "eV", Ratio(1)),
+  listed(:energy, "keV", Ratio(1000)),
+  listed(:energy, "MeV", Ratio(1_000_000)),
+  listed(:energy_per_area, "mJ/cm2", Ratio(1)),
+  listed(:energy_per_area, "J/cm2", Ratio(1000)),
+  listed(:energy_per_area, "J/m2", Ratio(1, 10)),
+  listed(:count_per_area, "/cm2 cm-2 cm−2 ions/cm2", Ratio(1)),
+  listed(:count_per_area, "/m2 m-2 m−2", Ratio(1, 10_000)),
+  Unit { symbol: "", dimension: :plain_number, size: Ratio(1) },
+]
+
+// Returns none if the text couldn't be a unit, as when it's the rest of a mistyped number.
+fn Unit.named(written: Str) -> Unit? {
+  symbol = unicode.nfkc(written)
+  if known_units.first_where(unit => unit.symbol == symbol or unit.aliases.has(symbol))
+      is some(unit) {
+    return unit
+  }
+
+  first = try symbol.char_list().first()
+  if not (unicode.is_letter(first) or first is '%' | '°' | '/') or symbol.has(' ') { return none }
+  Unit { symbol, dimension: :other(symbol), size: Ratio(1) }
+}
+
+pub data Quantity { amount: Ratio, unit: Unit }
+
+// Returns the size of the number that the text begins with. The e of "5eV" isn't an exponent's.
+fn number_size(text: Str) -> Size {
+  mantissa = ascii_set("+-.0123456789")
+  sign = ascii_set("+-")
+  digit = ascii_set("0123456789")
+  mantissa_end = text.skip(0, mantissa)
+  if text.get(mantissa_end) is not some('e' | 'E') { return mantissa_end }
+  digits_start = text.skip(mantissa_end + 1, sign)
+  digits_end = text.skip(digits_start, digit)
+  if digits_end > digits_start { digits_end } else { mantissa_end }
+}
+
+// Reads a number and its unit, such as "20mTorr" or "350 ℃".
+pub fn Quantity.parse(text: Str) -> Quantity? {
+  size = number_size(text)
+  number = try Ratio.parse(text[..size])
+
+  // Only the unit is put in NFKC, which would turn the number 10³ into 103.
+  unit = try Unit.named(text[size..].trim())
+  Quantity { amount: unit.amount_of(number), unit }
+}
+
+pub fn Unit.amount_of(self, reading: Ratio) -> Ratio { reading.mul(@size).add(@zero) }
+
+fn Unit.write_exactly(self, amount: Ratio) -> Text? {
+  number = try amount.sub(@zero).div(@size).decimal()
+  if @symbol.is_empty() { number } else { "{number} {@symbol}" }
+}
+
+// Writes an amount that was read in this unit's dimension. Nothing is rounded, so it's written in
+// another unit if its digits would never end in this one, as those of 10 Pa wouldn't in Torr.
+pub fn Unit.write(self, amount: Ratio) -> Text {
+  if @write_exactly(amount) is some(text) { return text }
+  for unit in known_units {
+    if unit.dimension == @dimension and unit.write_exactly(amount) is some(text) { return text }
+  }
+
+  panic("an amount is a decimal in the unit that it was read in")
+}

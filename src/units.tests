@@ -1,0 +1,84 @@
+fn quantity(text: Str) -> Quantity { Quantity.parse(text) else panic("that's a quantity") }
+
+fn is_same(a: Str, b: Str) -> Bool {
+  quantity(a).unit.dimension == quantity(b).unit.dimension
+    and quantity(a).amount == quantity(b).amount
+}
+
+// Each line has one quantity, and every listed unit is on one of them.
+const equal_quantities: List<Text> = [
+  "350C = 350 ℃ = 350도 = 350 degC = 623.15K = 662 °F = 662℉",
+  "-40 °C = -40F",
+  "1 atm = 760 Torr = 760000mTorr = 101325 Pa = 101325000 mPa = 1013.25 hPa = 101.325 ㎪",
+  "1 bar = 1000 mbar = 0.1 MPa = 1e5 Pa",
+  "0.00064516 psi = 4.4482216152605 Pa",  // A square inch in square meters, and a pound in newtons.
+  "0.02 Torr = 20 mTorr = 2e-2torr",
+  "1.5 h = 1.5시간 = 90 min = 90분 = 5400 s = 5400초 = 5.4e6 ms = 5.4e9 us",
+  "25.4 um = 25.4 ㎛ = 25.4 \u{b5}m = 1 mil = 25400 nm = 254000 \u{212b} = .0254 mm",
+  "1 m = 100 cm = 1000 mm",
+  "0.3 kW = 300 W = 300000 mW",
+  "-0.2 kV = -200 V = -2e5 mV",
+  "0.1 A = 100 mA = 1e5 uA",
+  "13.56 MHz = 13560 kHz = 13560000 Hz = 0.01356 GHz",
+  "0.05 slm = 50 sccm",
+  "50keV = 0.05MeV = 50000eV = 5e4eV",
+  "25 mJ/cm² = 0.025 J/㎠ = 250 J/m2",
+  "1e15 cm⁻² = 1E+15/cm2 = 1e19 m-2",
+  "3000rpm = 3e3 rpm",
+  "7 = 7.0",
+]
+
+test "equal quantities are the same in every unit" {
+  var tried = Set<Text>()
+  for line in equal_quantities {
+    spellings = line.split('=').map(spelling => spelling.trim())
+    for spelling in spellings {
+      expect is_same(spellings[0], spelling)
+      tried.add(quantity(spelling).unit.symbol)
+    }
+  }
+
+  expect known_units.all(unit => tried.has(unit.symbol))
+}
+
+test is_same {
+  "1 Torr", "133.322368421052631578947368 Pa" => false
+  "1 mW", "1 MW"                              => false
+  "1 W", "1 V"                                => false
+  "1 rpm", "1 cycles"                         => false
+  "1", "1 %"                                  => false
+}
+
+test "no spelling names two units, or is changed by NFKC" {
+  spellings = known_units.flat_map(unit => unit.aliases + [unit.symbol])
+  expect Set.of(spellings).size == spellings.size
+  expect spellings.all(spelling => unicode.nfkc(spelling) == spelling)
+}
+
+test "a mistyped number isn't a quantity" {
+  expect Quantity.parse(each("", "W", "10³ W", "10³", "3 50 C", "1.2.3 W", "5-6 W", "1e9999 W"))
+    is none
+}
+
+fn written_in(unit: Str, text: Str) -> Text {
+  quantity("1 {unit}").unit.write(quantity(text).amount)
+}
+
+test written_in {
+  "mTorr", "0.02 Torr" => "20 mTorr"
+  "mTorr", "10 Pa"     => "10 Pa"
+  "C", "100 F"         => "100 °F"
+  "min", "90 s"        => "1.5 min"
+  "min", "100 s"       => "100 s"
+  "rpm", "3e3rpm"      => "3000 rpm"
+  "", "7.0"            => "7"
+}
+
+test "what's written reads back as the same amount" (digits: i16, exponent: i8) {
+  for source in known_units {
+    amount = quantity("{digits}e{exponent / 8} {source.symbol}").amount
+    for target in known_units.filter(unit => unit.dimension == source.dimension) {
+      expect quantity(target.write(amount)).amount == amount
+    }
+  }
+}
