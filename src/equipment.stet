@@ -1,0 +1,107 @@
+// The equipment's settings: the values that each can be given, and its stated limits.
+import ./ratio { Ratio }
+import ./units { Dimension, Quantity, Unit }
+
+// An amount is in the base unit of its setting's dimension.
+pub type Value = amount(Ratio) | word(Text)
+
+pub data Range { low: Ratio, high: Ratio } where low.is_at_most(high)
+pub type Choices = List<Value> where it.size > 0
+pub type Limits = range(Range) | one_of(Choices)
+
+// A setting has no unit if all of its choices are words.
+pub data Setting { name: Text, unit: Unit?, limits: Limits }
+
+pub table BadLimits | message: Str {
+  no_limits         | "expected a range such as 200 .. 450 C, or choices such as Ar | N2"
+  not_numbers       | "each end of a range has to be a number"
+  mixed_units       | "the limits have units that don't convert to each other"
+  backward          | "the lower limit is above the upper one"
+}
+
+pub table BadValue | message: Str {
+  not_a_choice     | "isn't one of the choices"
+  not_a_number     | "isn't a number with a unit"
+  no_unit          | "has no unit"
+  wrong_unit       | "has a unit that doesn't convert"
+}
+
+// Reads limits such as "200 .. 450 C", "5 mTorr ~ 1 Torr" or "Ar | N2".
+pub fn Setting.parse(name: Str, limits: Str) -> Setting {
+  (low, high) = limits.cut_text(if limits.has('~') { "~" } else { ".." })
+  if high is some(upper) {
+    parse_range(name, low.trim(), upper.trim())
+  } else {
+    parse_choices(name, limits)
+  }
+}
+
+fn parse_range(name: Str, low_text: Str, high_text: Str) -> Setting {
+  // "1...5" could end at 5 or at .5.
+  if high_text.starts_with(".") { fail BadLimits.not_numbers }
+  low = Quantity.parse(low_text) else fail BadLimits.not_numbers
+  high = Quantity.parse(high_text) else fail BadLimits.not_numbers
+  shares_unit = low.unit.dimension == :plain_number
+  if not shares_unit and low.unit.dimension != high.unit.dimension { fail BadLimits.mixed_units }
+
+  lowest = if shares_unit { high.unit.amount_of(low.amount) } else { low.amount }
+  if not lowest.is_at_most(high.amount) { fail BadLimits.backward }
+  unit = if shares_unit { high.unit } else { low.unit }
+  Setting { name, unit, limits: :range(Range { low: lowest, high: high.amount }) }
+}
+
+fn parse_choices(name: Str, text: Str) -> Setting {
+  var choices = List<Value>(), unit: Unit? = none
+  for spaced in text.split('|') {
+    choice = spaced.trim()
+    if choice.is_empty() or choice.has(',') { fail BadLimits.no_limits }
+
+    // A choice such as 4H begins with a number, but only a listed unit makes it a quantity.
+    if Quantity.parse(choice) is some(quantity) and quantity.unit.dimension is not :other(_) {
+      if unit is some(first) {
+        if first.dimension != quantity.unit.dimension { fail BadLimits.mixed_units }
+      } else {
+        unit = quantity.unit
+      }
+
+      choices.push_unique(:amount(quantity.amount))
+    } else {
+      choices.push_unique(:word(choice))
+    }
+  }
+
+  Setting { name, unit, limits: :one_of(choices) }
+}
+
+// An amount may be outside the limits, since a record says what was really run.
+pub fn Setting.read(self, text: Str) -> Value {
+  if @limits is :one_of(choices) and choices.has(:word(text)) { return :word(text) }
+  unit = @unit else fail BadValue.not_a_choice
+  quantity = Quantity.parse(text) else fail BadValue.not_a_number
+  if quantity.unit.dimension == unit.dimension { return :amount(quantity.amount) }
+  if quantity.unit.dimension == :plain_number { fail BadValue.no_unit }
+  fail BadValue.wrong_unit
+}
+
+// Writes one of this setting's values, so that `read` gives it back.
+pub fn Setting.write(self, value: Value) -> Text {
+  match value {
+    :word(word) => word
+    :amount(amount) => (@unit else panic("a setting with an amount has a unit")).write(amount)
+  }
+}
+
+pub fn Setting.limits_text(self) -> Text {
+  match @limits {
+    :range(range) => "{@write(:amount(range.low))} .. {@write(:amount(range.high))}"
+    :one_of(choices) => choices.map(choice => @write(choice)).join(" | ")
+  }
+}
+
+pub fn Setting.allows(self, value: Value) -> Bool {
+  match @limits {
+    :range(range) =>
+      value is :amount(amount) and range.low.is_at_most(amount) and amount.is_at_most(range.high)
+    :one_of(choices) => choices.has(value)
+  }
+}

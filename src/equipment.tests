@@ -1,0 +1,44 @@
+fn limits_of(text: Str) -> Text { Setting.parse("x", text).limits_text() }
+
+test limits_of {
+  "200 .. 450 C"                        => "200 °C .. 450 °C"
+  "-20~60℃"                             => "-20 °C .. 60 °C"
+  "5 mTorr..1 Torr"                     => "5 mTorr .. 1000 mTorr"
+  "0.5..0.5"                            => "0.5 .. 0.5"
+  "Ar | N2 | Ar"                        => "Ar | N2"
+  "4H|6H"                               => "4H | 6H"
+  "off | 400 kHz | 13.56 MHz | 0.4 MHz" => "off | 400 kHz | 13560 kHz"
+}
+
+test "limits that make no sense are refused" {
+  expect limits_of(each("", "Ar |", "Ar, N2")) fails BadLimits.no_limits
+  expect limits_of(each("low .. high", "1 ..", "0...5", "1 .. 2 .. 3")) fails BadLimits.not_numbers
+  expect limits_of(
+    each("1 W .. 2 V", "1 W .. 2", "1 W | 2 V", "1 | 2 W")
+  ) fails BadLimits.mixed_units
+  expect limits_of(each("2 .. 1", "1 Torr .. 500 mTorr")) fails BadLimits.backward
+}
+
+test "a value needs a unit that converts to its setting's" {
+  power = Setting.parse("power", "0 .. 500 W")
+  expect power.read("0.3kW") == power.read("300 W")
+  expect power.read("300") fails :no_unit
+  expect power.read(each("300 V", "300 w", "3OO")) fails :wrong_unit
+  expect power.read(each("", "high")) fails :not_a_number
+}
+
+test "a choice is a listed word, or a quantity in any unit" {
+  gas = Setting.parse("gas", "Ar | CO")
+  expect gas.read("CO") == :word("CO")
+  expect gas.read(each("Co", "Xe", "5")) fails :not_a_choice
+
+  frequency = Setting.parse("frequency", "off | 400 kHz")
+  expect frequency.allows(frequency.read(each("off", "0.4 MHz")))
+  expect not frequency.allows(frequency.read("2 MHz"))
+}
+
+test "a range includes its ends and nothing beyond them" {
+  temperature = Setting.parse("temp", "-20 .. 450 C")
+  expect temperature.allows(temperature.read(each("-20 C", "0 C", "723.15 K")))
+  expect not temperature.allows(temperature.read(each("-20.000000000000000001 C", "723.16 K")))
+}
