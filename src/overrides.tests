@@ -1,0 +1,24 @@
+// Applies the list to a recipe that sets temp and gas. Returns the settings, or the problem.
+fn outcome(list: Str) -> Text {
+  settings = [
+    Setting.parse("temp", "200 .. 450 C"),
+    Setting.parse("gas", "Ar | N2"),
+    Setting.parse("time", "0 .. 600 s"),
+  ]
+  inherited: Partial = [settings[0].read("350 C"), settings[1].read("Ar"), none]
+  overrides = suboptions.split(list, settings.map(setting => copy setting.name))
+  values = apply(settings, inherited, overrides) catch problem { return problem.message() }
+  List.filled_by(3, at => values[at].map(value => settings[at].write(value)) else "-").join(", ")
+}
+
+test outcome {
+  ""                        => "350 °C, Ar, -"
+  "time=2min, temp=673.15K" => "400 °C, Ar, 120 s"
+  "gas=N2"                  => "350 °C, N2, -"
+  "gas=N2, tmep=400C"       => `unknown key in "tmep=400C"`
+  "gas=N2, time=1s, gas=N2" => "gas is given more than once"
+  "gas"                     => "gas has no value"
+  "gas="                    => `"gas=" isn't one of the choices (the limits are Ar | N2)`
+  "temp=400"                => `"temp=400" has no unit (the limits are 200 °C .. 450 °C)`
+  "time=1,000s"             => `"time=1" has no unit (the limits are 0 s .. 600 s)`
+}
