@@ -1,0 +1,53 @@
+const sample = """
+  # Etcher 2
+  setting temp: 200 .. 450 C  # the chuck's limits
+
+  recipe standard: temp=350C
+  wafer #1 = standard #
+  wafer LOT7#2=standard:temp=400C #3
+  """
+
+test "each kind of line is read, and comments are skipped" {
+  notebook = Notebook.parse(sample)
+  expect notebook.settings == [Setting.parse("temp", "200 .. 450 C")]
+  expect notebook.recipes.values()
+    == [Entry { line: 4, name: "standard", base: none, overrides: "temp=350C" }]
+  expect notebook.wafers == [
+    Entry { line: 5, name: "#1", base: "standard", overrides: "" },
+    Entry { line: 6, name: "LOT7#2", base: "standard", overrides: "temp=400C #3" },
+  ]
+}
+
+test "a file from Windows reads the same" {
+  expect Notebook.parse("\u{feff}{sample.replace("\n", "\r\n")}") == Notebook.parse(sample)
+}
+
+test "full-width forms and decomposed Hangul read as they look" {
+  typed = unicode.nfd("wafer\u{3000}시료１＝표준：온도＝４００도，\t압력＝５Pa")
+  expect Notebook.parse(typed) == Notebook.parse("wafer 시료1=표준:온도=400도, 압력=5Pa")
+}
+
+fn mistake_in(input: [u8]) -> Text? {
+  _ = Notebook.parse(input) catch bad { return "{bad.line}: {bad.mistake.message()}" }
+  none
+}
+
+test mistake_in {
+  "\nwaffer W1 = a"                  => "2: expected a line that begins with setting, recipe or wafer"
+  "wafer W1 a: x=1"                  => `1: expected a name of one word, but found "W1 a"`
+  "recipe"                           => `1: expected a name of one word, but found ""`
+  "setting a,b: 1..2"                => `1: expected a name of one word, but found "a,b"`
+  "setting x: 1..2\nsetting x: 1..2" => "2: x is already defined"
+  "recipe a\nrecipe a"               => "2: a is already defined"
+  "setting x: 2..1"                  => "1: the lower limit is above the upper one"
+}
+
+test "CP949 is refused in a name or a choice, and left for later in an override" {
+  cp949: List<u8> = [0xbf, 0xc2, 0xb5, 0xb5]
+  expect Notebook.parse(concat([each("", "wafer ", "setting x: a | "), cp949])) fails BadLine {
+    line: 1,
+    mistake: :not_utf8,
+  }
+
+  expect Notebook.parse(concat([each("# ", "wafer W1 = a: "), cp949])) succeeds
+}
