@@ -39,11 +39,35 @@ test "the report has the full settings, and what was left out" {
       시료2  표준    500 °C
       On every wafer: 압력=20 mTorr, 가스=아르곤
 
+    Fair comparisons
+      온도  350 °C vs 500 °C  시료1 vs 시료2
+
     """
 }
 
-test "a file with no wafers has nothing to report" {
-  expect run_on("setting x: 1 .. 2") == 0 and Stdout.out == "0 wafers compared, 0 left out\n"
+test "an override that restates the recipe is no difference" {
+  lot = """
+    setting time: 0 .. 600 s
+    setting power: 0 .. 500 W
+    recipe a: time=90s, power=300W
+    wafer W1 = a
+    wafer W2 = a: time=1.5min, power=0.4kW
+    wafer W3 = a: power=0.3kW
+    """
+  expect run_on(lot) == 0
+  expect Stdout.out.ends_with("""
+    Repeats, with the same full settings
+      W1, W3
+
+    Fair comparisons
+      power  300 W vs 400 W  W1, W3 vs W2
+
+    """)
+}
+
+test "a file with no wafers has no comparisons" {
+  expect run_on("setting x: 1 .. 2") == 0
+  expect Stdout.out == "0 wafers compared, 0 left out\n\nFair comparisons\n  None.\n"
 }
 
 test "a bad recipe is reported even if no wafer uses it" {

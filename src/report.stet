@@ -1,7 +1,20 @@
 // Writes the report that the command prints.
 import printf
 import unicode
-import ./expansion { Experiment, LeftOut }
+import ./comparisons { Pair }
+import ./equipment { Setting }
+import ./expansion { Experiment, LeftOut, Row, Wafer }
+
+// Wafers with the same full settings are repeats of one run. They share a line of the report, since
+// each would make the same pairs.
+type Runs { rows: List<Row>, wafers: List<List<Wafer>> }
+
+fn Runs.new(wafers: [Wafer]) -> Runs {
+  groups = wafers.group_by(wafer => copy wafer.values)
+  Runs { rows: groups.keys(), wafers: groups.values() }
+}
+
+fn Runs.names(self, run: Size) -> Text { @wafers[run].map(wafer => copy wafer.name).join(", ") }
 
 // A section with no lines isn't printed.
 fn section(title: Str, lines: [Text]) -> Text {
@@ -61,10 +74,33 @@ fn full_settings(experiment: Experiment) -> List<Text> {
   lines
 }
 
+fn repeats(runs: Runs) -> List<Text> {
+  var lines = List<Text>()
+  for run, wafers in runs.wafers {
+    if wafers.size > 1 { lines.push(runs.names(run)) }
+  }
+
+  lines
+}
+
+fn fair_comparisons(settings: [Setting], runs: Runs, pairs: [Pair]) -> List<Text> {
+  if pairs.is_empty() { return ["None."] }
+  aligned(pairs.sorted_by(pair => pair.setting).map(pair => {
+    setting = settings[pair.setting]
+    first = setting.write(runs.rows[pair.first][pair.setting])
+    second = setting.write(runs.rows[pair.second][pair.setting])
+    [setting.name, "{first} vs {second}", "{runs.names(pair.first)} vs {runs.names(pair.second)}"]
+  }))
+}
+
 pub fn write(experiment: Experiment) -> Text {
+  runs = Runs(experiment.wafers)
+  pairs = comparisons.fair_pairs(runs.rows)
   compared = experiment.wafers.size.with_noun("wafer", "wafers")
   "{compared} compared, {experiment.wafers_left_out.size} left out\n"
     + section("Left out", left_out(experiment))
     + section("Outside the limits, but still compared", outside_limits(experiment))
     + section("Full settings", full_settings(experiment))
+    + section("Repeats, with the same full settings", repeats(runs))
+    + section("Fair comparisons", fair_comparisons(experiment.settings, runs, pairs))
 }
