@@ -5,10 +5,6 @@ import ./expansion { Row }
 // The positions of two rows, and of the one setting in which they differ.
 pub data Pair { first: Size, second: Size, setting: Size }
 
-pub spec fn has_width(rows: [Row], width: Int) -> Bool {
-  every row in rows { row.size == width }
-}
-
 pub spec fn differ_only_in(a: [Value], b: [Value], setting: Int) -> Bool {
   a.size == b.size
     and 0 <= setting < a.size

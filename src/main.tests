@@ -42,6 +42,9 @@ test "the report has the full settings, and what was left out" {
     Fair comparisons
       온도  350 °C vs 500 °C  시료1 vs 시료2
 
+    Tangled settings
+      None.
+
     """
 }
 
@@ -62,12 +65,38 @@ test "an override that restates the recipe is no difference" {
     Fair comparisons
       power  300 W vs 400 W  W1, W3 vs W2
 
+    Tangled settings
+      None.
+
     """)
+}
+
+// Makes a file whose settings a, b, c and d go from 1 to 5, with a wafer for each word of digits.
+fn lot_of(rows: Str) -> Text {
+  var lot = "recipe base\n"
+  for name in ["a", "b", "c", "d"] { lot.add("setting {name}: 1 .. 5\n") }
+  for at, row in rows.words().list() {
+    lot.add("wafer W{at + 1} = base: a={row[..1]}, b={row[1..2]}, c={row[2..3]}, d={row[3..]}\n")
+  }
+
+  lot
+}
+
+test "each kind of tangle is described" {
+  (rows, lines) = each(
+    ("1111 2221", "a, b and c always changed together."),
+    ("1111 2111 3221", "b and c always changed together, and never without a."),
+    ("1111 2111 3211", "b never changed without a."),
+    ("1111 2111 1211 2221", "c never changed alone, though what changed with it varied."),
+  )
+  expect run_on(lot_of(rows)) == 0
+  expect Stdout.out.contains("Tangled settings\n  {lines}\n")
 }
 
 test "a file with no wafers has no comparisons" {
   expect run_on("setting x: 1 .. 2") == 0
-  expect Stdout.out == "0 wafers compared, 0 left out\n\nFair comparisons\n  None.\n"
+  expect Stdout.out
+    == "0 wafers compared, 0 left out\n\nFair comparisons\n  None.\n\nTangled settings\n  None.\n"
 }
 
 test "a bad recipe is reported even if no wafer uses it" {

@@ -4,6 +4,7 @@ import unicode
 import ./comparisons { Pair }
 import ./equipment { Setting }
 import ./expansion { Experiment, LeftOut, Row, Wafer }
+import ./tangles { Tangle }
 
 // Wafers with the same full settings are repeats of one run. They share a line of the report, since
 // each would make the same pairs.
@@ -93,9 +94,34 @@ fn fair_comparisons(settings: [Setting], runs: Runs, pairs: [Pair]) -> List<Text
   }))
 }
 
+// Joins the settings' names as in "temp, time and gas".
+fn names_of(settings: [Setting], positions: [Size]) -> Text {
+  names = positions.map(at => copy settings[at].name)
+  last = names.last() else return ""
+  if names.size == 1 { last } else { "{names[..names.size - 1].join(", ")} and {last}" }
+}
+
+fn tangle_line(settings: [Setting], tangle: Tangle) -> Text {
+  names = names_of(settings, tangle.together)
+  others = names_of(settings, tangle.along_with)
+  match (tangle.together.size > 1, tangle.along_with.is_empty()) {
+    (true, true) => "{names} always changed together."
+    (true, false) => "{names} always changed together, and never without {others}."
+    (false, false) => "{names} never changed without {others}."
+    (false, true) => "{names} never changed alone, though what changed with it varied."
+  }
+}
+
+fn tangled_settings(settings: [Setting], tangled: [Tangle]) -> List<Text> {
+  if tangled.is_empty() { return ["None."] }
+  one_for_each_group = tangled.filter(tangle => tangle.together.first() == tangle.setting)
+  one_for_each_group.map(tangle => tangle_line(settings, tangle))
+}
+
 pub fn write(experiment: Experiment) -> Text {
   runs = Runs(experiment.wafers)
   pairs = comparisons.fair_pairs(runs.rows)
+  tangled = tangles.find(runs.rows, experiment.settings.size, pairs)
   compared = experiment.wafers.size.with_noun("wafer", "wafers")
   "{compared} compared, {experiment.wafers_left_out.size} left out\n"
     + section("Left out", left_out(experiment))
@@ -103,4 +129,5 @@ pub fn write(experiment: Experiment) -> Text {
     + section("Full settings", full_settings(experiment))
     + section("Repeats, with the same full settings", repeats(runs))
     + section("Fair comparisons", fair_comparisons(experiment.settings, runs, pairs))
+    + section("Tangled settings", tangled_settings(experiment.settings, tangled))
 }

@@ -1,0 +1,88 @@
+// Finds the settings that vary but have no fair pair, and what each of them changed with.
+import ./comparisons { Pair }
+import ./equipment { Value }
+import ./expansion { Row }
+
+// Whenever two rows differ in `setting`, they differ in `other` too.
+spec fn only_changed_with(rows: [Row], setting: Int, other: Int) -> Bool {
+  every a in rows {
+    every b in rows {
+      if a.get(setting) != b.get(setting) { a.get(other) != b.get(other) }
+    }
+  }
+}
+
+fn never_changes_without(rows: [Row], setting: Size, other: Size) -> Bool {
+  require rows.all(row => setting < row.size and other < row.size)
+  claim result == only_changed_with(rows, setting, other)
+
+  // That's so if the other's value decides the setting's, which takes just one pass to see.
+  var first_row_with = Map<Value, Size>()
+  for at, row in rows {
+    invariant every value, index in first_row_with { index < at and rows[index][other] == value }
+    invariant every done in rows[..at] {
+      first_row_with.get(done[other]) is some(index) and rows[index][setting] == done[setting]
+    }
+
+    first = first_row_with.get_or_insert(row[other], at)
+    if rows[first][setting] != row[setting] { return false }
+  }
+
+  true
+}
+
+pub data Tangle {
+  setting: Size,
+  together: List<Size>,    // These always changed together, and include the setting itself.
+  along_with: List<Size>,  // These changed whenever it did, and at other times too.
+}
+
+fn tangle_of(rows: [Row], width: Size, setting: Size) -> Tangle {
+  require setting < width, rows.all(row => row.size == width)
+  claim result.setting == setting
+  claim is_accurate(result, rows, width)
+
+  var together = List<Size>(), along_with = List<Size>()
+  for other in 0..width {
+    if not never_changes_without(rows, setting, other) { continue }
+    if never_changes_without(rows, other, setting) {
+      together.push(other)
+    } else {
+      along_with.push(other)
+    }
+  }
+
+  Tangle { setting, together, along_with }
+}
+
+spec fn is_accurate(tangle: Tangle, rows: [Row], width: Int) -> Bool {
+  every other in 0..width {
+    follows = only_changed_with(rows, tangle.setting, other)
+    leads = only_changed_with(rows, other, tangle.setting)
+    tangle.together.has(other) == (follows and leads)
+      and tangle.along_with.has(other) == (follows and not leads)
+  }
+}
+
+// `pairs` are the rows' fair pairs.
+pub fn find(rows: [Row], width: Size, pairs: [Pair]) -> List<Tangle> {
+  require rows.all(row => row.size == width)
+  claim every tangle in result { is_accurate(tangle, rows, width) }
+
+  // A setting is tangled just if it varies and has no fair pair.
+  claim every setting in 0..width {
+    result.any(tangle => tangle.setting == setting)
+      == (rows.any(row => row[setting] != rows[0][setting])
+        and pairs.all(pair => pair.setting != setting))
+  }
+
+  var tangles = List<Tangle>()
+  for setting in 0..width {
+    varies = rows.any(row => row[setting] != rows[0][setting])
+    if varies and not pairs.any(pair => pair.setting == setting) {
+      tangles.push(tangle_of(rows, width, setting))
+    }
+  }
+
+  tangles
+}
