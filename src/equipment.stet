@@ -105,3 +105,16 @@ pub fn Setting.allows(self, value: Value) -> Bool {
     :one_of(choices) => choices.has(value)
   }
 }
+
+// The values that the limits name. Of a range's ends, the one nearer to `value` comes first if
+// that's outside it.
+pub fn Setting.stated_values(self, value: Value) -> List<Value> {
+  match @limits {
+    :one_of(choices) => choices
+    :range(range) if value is :amount(amount) and range.high.is_at_most(amount) => [
+      :amount(range.high),
+      :amount(range.low),
+    ]
+    :range(range) => [:amount(range.low), :amount(range.high)]
+  }
+}
