@@ -1,5 +1,6 @@
 // These tests run the real main, and the real getsubopt, on a fake disk.
 import system { FakeDisk, FakeEnv, FakeLog, FakeStdout }
+import ./helpers
 
 with Env = FakeEnv.new(),
   Fs, Disk = FakeDisk.new(),
@@ -91,6 +92,49 @@ test "each kind of tangle is described" {
   )
   expect run_on(lot_of(rows)) == 0
   expect Stdout.out.contains("Tangled settings\n  {lines}\n")
+}
+
+test "a suggested wafer has a new name, and is written against its recipe" {
+  lot = """
+    setting temp: 200 .. 450 C
+    setting pressure: 5 .. 500 mTorr
+    setting tool: A
+    recipe a: temp=350C, pressure=20mTorr, tool=A
+    wafer S1 = a: pressure=10Pa
+    wafer W2 = a: temp=400C
+    wafer S2 = a: temp=?
+    """
+  expect run_on(lot) == 1
+  expect Stdout.out.ends_with("""
+    Suggested wafers
+      wafer S3 = a: temp=400 °C, pressure=10 Pa
+
+    Fair comparisons that they would add
+      temp      350 °C vs 400 °C   S1 vs S3
+      pressure  20 mTorr vs 10 Pa  W2 vs S3
+
+    """)
+}
+
+test "the report says when the limits leave no room" {
+  expect run_on(lot_of("1111 2211").replace("1 .. 5", "1 .. 1")) == 0
+  expect Stdout.out.ends_with("""
+      a and b always changed together.
+
+    No wafer within the limits can separate
+      a (the limits are 1 .. 1)
+      b (the limits are 1 .. 1)
+
+    """)
+}
+
+test "adding the suggested lines to the file leaves nothing tangled" (levels: helpers.Levels) {
+  lot = lot_of(levels.map(row => row.map(level => "{level + 1}").join("")).join(" "))
+  expect run_on(lot) == 0
+  suggested =
+    Stdout.out.utf8_lossy().lines().filter(line => line.starts_with("  wafer S")).join("\n")
+  expect run_on("{lot}{suggested}") == 0
+  expect Stdout.out.ends_with("Tangled settings\n  None.\n")
 }
 
 test "a file with no wafers has no comparisons" {

@@ -4,6 +4,7 @@ import unicode
 import ./comparisons { Pair }
 import ./equipment { Setting }
 import ./expansion { Experiment, LeftOut, Row, Wafer }
+import ./suggestions
 import ./tangles { Tangle }
 
 // Wafers with the same full settings are repeats of one run. They share a line of the report, since
@@ -23,6 +24,10 @@ fn section(title: Str, lines: [Text]) -> Text {
   var text = "\n{title}\n"
   for line in lines { text.add("  {printf.replace_control_chars(line)}\n") }
   text
+}
+
+fn or_none(take lines: List<Text>) -> List<Text> {
+  if lines.is_empty() { ["None."] } else { lines }
 }
 
 fn aligned(rows: [List<Text>]) -> List<Text> {
@@ -85,7 +90,6 @@ fn repeats(runs: Runs) -> List<Text> {
 }
 
 fn fair_comparisons(settings: [Setting], runs: Runs, pairs: [Pair]) -> List<Text> {
-  if pairs.is_empty() { return ["None."] }
   aligned(pairs.sorted_by(pair => pair.setting).map(pair => {
     setting = settings[pair.setting]
     first = setting.write(runs.rows[pair.first][pair.setting])
@@ -113,9 +117,50 @@ fn tangle_line(settings: [Setting], tangle: Tangle) -> Text {
 }
 
 fn tangled_settings(settings: [Setting], tangled: [Tangle]) -> List<Text> {
-  if tangled.is_empty() { return ["None."] }
   one_for_each_group = tangled.filter(tangle => tangle.together.first() == tangle.setting)
   one_for_each_group.map(tangle => tangle_line(settings, tangle))
+}
+
+// Gives each suggestion the recipe of the wafer that it came from, and a name that isn't in use.
+fn suggested_wafers(experiment: Experiment, runs: Runs, tangled: [Size]) -> List<Wafer> {
+  var taken = Set.of(experiment.wafers.map(wafer => copy wafer.name))
+  for left in experiment.wafers_left_out { taken.add(left.entry.name) }
+
+  var wafers = List<Wafer>(), number = 1
+  for suggestion in suggestions.suggest(experiment.settings, runs.rows, tangled) {
+    while not taken.add("S{number}") { number += 1 }
+    recipe = runs.wafers[suggestion.origin][0].recipe
+    wafers.push(Wafer { name: "S{number}", recipe, values: suggestion.values })
+  }
+
+  wafers
+}
+
+// Writes the wafer as a line that can be added to the laboratory's file.
+fn wafer_line(experiment: Experiment, wafer: Wafer) -> Text {
+  inherited = experiment.recipes.get(wafer.recipe) else panic("a wafer's recipe was expanded")
+  var overrides = List<Text>()
+  for at, setting in experiment.settings {
+    value = wafer.values[at]
+    if inherited[at] != value { overrides.push("{setting.name}={setting.write(value)}") }
+  }
+
+  header = "wafer {wafer.name} = {wafer.recipe}"
+  if overrides.is_empty() { header } else { "{header}: {overrides.join(", ")}" }
+}
+
+// What the suggestions achieve is found afresh, just as it would be once they had been run.
+fn advice(experiment: Experiment, runs: Runs, tangled: [Size]) -> Text {
+  if tangled.is_empty() { return "" }
+  settings = experiment.settings
+  extra = suggested_wafers(experiment, runs, tangled)
+  all_runs = Runs(experiment.wafers + extra)
+  gained = comparisons.fair_pairs(all_runs.rows).filter(pair => tangled.has(pair.setting))
+  stuck = tangled.filter(at => not gained.any(pair => pair.setting == at))
+  stuck_lines = stuck.map(at => "{settings[at].name} (the limits are {settings[at].limits_text()})")
+  section("Suggested wafers", extra.map(wafer => wafer_line(experiment, wafer)))
+    + section("Fair comparisons that they would add", fair_comparisons(settings, all_runs, gained))
+    + section("No wafer within the limits can separate", stuck_lines)
 }
 
 pub fn write(experiment: Experiment) -> Text {
@@ -128,6 +173,7 @@ pub fn write(experiment: Experiment) -> Text {
     + section("Outside the limits, but still compared", outside_limits(experiment))
     + section("Full settings", full_settings(experiment))
     + section("Repeats, with the same full settings", repeats(runs))
-    + section("Fair comparisons", fair_comparisons(experiment.settings, runs, pairs))
-    + section("Tangled settings", tangled_settings(experiment.settings, tangled))
+    + section("Fair comparisons", or_none(fair_comparisons(experiment.settings, runs, pairs)))
+    + section("Tangled settings", or_none(tangled_settings(experiment.settings, tangled)))
+    + advice(experiment, runs, tangled.map(tangle => tangle.setting))
 }
