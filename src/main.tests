@@ -7,8 +7,8 @@ with Env = FakeEnv.new(),
   Log = FakeLog.new(),
   Stdout, Console = FakeStdout.new()
 
-fn run_on(input: Str) -> u8 {
-  Fs.files["lot.txt"] = copy input.bytes
+fn run_on(input: [u8]) -> u8 {
+  Fs.files["lot.txt"] = copy input
   Env.arguments = ["lot.txt"]
   main()
 }
@@ -135,6 +135,88 @@ test "adding the suggested lines to the file leaves nothing tangled" (levels: he
     Stdout.out.utf8_lossy().lines().filter(line => line.starts_with("  wafer S")).join("\n")
   expect run_on("{lot}{suggested}") == 0
   expect Stdout.out.ends_with("Tangled settings\n  None.\n")
+}
+
+// An override, with the setting and the level that it stands for. Unreadable ones have no level.
+table Override | text: Str          | setting: Size | level: Int? {
+  celsius      | "temp=350C"        | 0             | 0
+  fahrenheit   | "temp = 662 F"     | 0             | 0
+  hot          | "temp=400C"        | 0             | 1
+  hot_kelvin   | "temp=673.15K"     | 0             | 1
+  torr         | "pressure=760Torr" | 1             | 0
+  low          | "pressure=1bar"    | 1             | 1
+  low_pascals  | "pressure=1e5Pa"   | 1             | 1
+  argon        | "gas=Ar"           | 2             | 0
+  nitrogen     | "gas=N2"           | 2             | 1
+  no_unit      | "temp=400"         | 0             | none
+  typo         | "gsa=N2"           | 2             | none
+}
+
+type Overrides = List<Override> where it.size <= 3
+type Lot = List<(Bool, Overrides)> where it.size <= 10
+
+// Returns the wafer's level of each setting, or none if it has to be left out.
+fn model_levels(is_hot: Bool, overrides: [Override]) -> [Int; 3]? {
+  if Set.of(overrides.map(override => override.setting)).size < overrides.size { return none }
+  var levels = [if is_hot { 1 } else { 0 }, 0, 0]
+  for override in overrides { levels[override.setting] = try override.level }
+  levels
+}
+
+// Reads each pair of wafers out of the report, as in "temp W1 W2", in both orders.
+fn printed_pairs(report: Str) -> Set<Text> {
+  var pairs = Set<Text>()
+  for line in report.cut_text("Tangled settings").0.lines() {
+    if not line.contains(" vs ") { continue }
+    (firsts, some(seconds)) = line[line.find('W') else panic("it names a wafer")..].cut_text(" vs ")
+      else panic("it has two sides")
+    setting = line.trim().cut(' ').0
+    for a in firsts.split_text(", ") {
+      for b in seconds.split_text(", ") { pairs.extend(["{setting} {a} {b}", "{setting} {b} {a}"]) }
+    }
+  }
+
+  pairs
+}
+
+test "the printed pairs agree with a plain model" (lot: Lot) {
+  var text = """
+    setting temp: 200 .. 450 C
+    setting pressure: 0 .. 2 atm
+    setting gas: Ar | N2
+    recipe cool: temp=350C, pressure=1atm, gas=Ar
+    recipe hot = cool: temp=400C
+    """
+  for at, (is_hot, overrides) in lot {
+    list = overrides.map(override => copy override.text).join(", ")
+    text.add("\nwafer W{at} = {if is_hot { "hot" } else { "cool" }}: {list}")
+  }
+
+  levels = lot.map(((is_hot, overrides)) => model_levels(is_hot, overrides))
+  var expected = Set<Text>()
+  for i, first in levels {
+    for j, second in levels {
+      (some(a), some(b)) = (first, second) else continue
+      [only] = [0, 1, 2].filter(setting => a[setting] != b[setting]) else continue
+      expected.add("{["temp", "pressure", "gas"][only]} W{i} W{j}")
+    }
+  }
+
+  expect run_on(text) == if levels.has(none) { 1 } else { 0 }
+  report = Stdout.out.utf8_lossy()
+  expect printed_pairs(report) == expected
+  for at, wafer in levels {
+    expect report.contains("wafer W{at} (line {at + 6})") == (wafer is none)
+  }
+}
+
+const example: [u8] = embed "../examples/oxide.txt"
+
+test "a damaged file gives a report or an error, and never a panic" (position: u16, new_byte: u8?) {
+  var input = concat([example, korean_lot])
+  index = Int(position) % input.size
+  if new_byte is some(byte) { input[index] = byte } else { input.truncate(index) }
+  expect (run_on(input) == 2) == Stdout.out.is_empty()
 }
 
 test "a file with no wafers has no comparisons" {
