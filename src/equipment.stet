@@ -1,6 +1,6 @@
 // The equipment's settings: the values that each can be given, and its stated limits.
 import ./ratio { Ratio }
-import ./units { Dimension, Quantity, Unit }
+import ./units { Quantity, Unit }
 
 // An amount is in the base unit of its setting's dimension.
 pub type Value = amount(Ratio) | word(Text)
@@ -50,26 +50,24 @@ fn parse_range(name: Str, low_text: Str, high_text: Str) -> Setting {
   Setting { name, unit, limits: :range(Range { low: lowest, high: high.amount }) }
 }
 
+// Choices such as 1A | 1B | 1C begin with numbers, but they're labels. They're only quantities if
+// their units convert to each other.
 fn parse_choices(name: Str, text: Str) -> Setting {
-  var choices = List<Value>(), unit: Unit? = none
-  for spaced in text.split('|') {
-    choice = spaced.trim()
-    if choice.is_empty() or choice.has(',') { fail BadLimits.no_limits }
+  written = text.split('|').map(choice => choice.trim())
+  if written.any(choice => choice.is_empty() or choice.has(',')) { fail BadLimits.no_limits }
 
-    // A choice such as 4H begins with a number, but only a listed unit makes it a quantity.
-    if Quantity.parse(choice) is some(quantity) and quantity.unit.dimension is not :other(_) {
-      if unit is some(first) {
-        if first.dimension != quantity.unit.dimension { fail BadLimits.mixed_units }
-      } else {
-        unit = quantity.unit
-      }
-
+  quantities = written.filter_map(choice => Quantity.parse(choice))
+  are_alike = quantities.all(quantity => quantity.unit.dimension == quantities[0].unit.dimension)
+  var choices = List<Value>()
+  for choice in written {
+    if are_alike and Quantity.parse(choice) is some(quantity) {
       choices.push_unique(:amount(quantity.amount))
     } else {
       choices.push_unique(:word(choice))
     }
   }
 
+  unit: Unit? = if are_alike and quantities.first() is some(first) { first.unit } else { none }
   Setting { name, unit, limits: :one_of(choices) }
 }
 

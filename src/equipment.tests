@@ -6,16 +6,17 @@ test limits_of {
   "5 mTorr..1 Torr"                     => "5 mTorr .. 1000 mTorr"
   "0.5..0.5"                            => "0.5 .. 0.5"
   "Ar | N2 | Ar"                        => "Ar | N2"
-  "4H|6H"                               => "4H | 6H"
+  "1A|1B|1C"                            => "1A | 1B | 1C"
+  "1 W | 2 V"                           => "1 W | 2 V"
+  "1 | 2 W"                             => "1 | 2 W"
+  "1e3rpm|2000 rpm"                     => "1000 rpm | 2000 rpm"
   "off | 400 kHz | 13.56 MHz | 0.4 MHz" => "off | 400 kHz | 13560 kHz"
 }
 
 test "limits that make no sense are refused" {
   expect limits_of(each("", "Ar |", "Ar, N2")) fails BadLimits.no_limits
   expect limits_of(each("low .. high", "1 ..", "0...5", "1 .. 2 .. 3")) fails BadLimits.not_numbers
-  expect limits_of(
-    each("1 W .. 2 V", "1 W .. 2", "1 W | 2 V", "1 | 2 W")
-  ) fails BadLimits.mixed_units
+  expect limits_of(each("1 W .. 2 V", "1 W .. 2")) fails BadLimits.mixed_units
   expect limits_of(each("2 .. 1", "1 Torr .. 500 mTorr")) fails BadLimits.backward
 }
 
