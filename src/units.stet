@@ -16,6 +16,9 @@ pub type Dimension =
   | energy
   | energy_per_area
   | count_per_area
+  | ramp_rate
+  | film_rate
+  | angle
   | plain_number
   | other(symbol: Text)  // A unit that isn't listed below, such as rpm, converts only to itself.
 
@@ -85,6 +88,13 @@ const known_units: List<Unit> = [
   listed(:energy_per_area, "J/m2", Ratio(1, 10)),
   listed(:count_per_area, "/cm2 cm-2 cm−2 ions/cm2", Ratio(1)),
   listed(:count_per_area, "/m2 m-2 m−2", Ratio(1, 10_000)),
+  listed(:ramp_rate, "°C/s C/s K/s", Ratio(1)),
+  listed(:ramp_rate, "°C/min C/min K/min", Ratio(1, 60)),
+  listed(:film_rate, "nm/s", Ratio(1)),
+  listed(:film_rate, "nm/min", Ratio(1, 60)),
+  listed(:film_rate, "Å/s", Ratio(1, 10)),
+  listed(:film_rate, "Å/min", Ratio(1, 600)),
+  listed(:angle, "deg °", Ratio(1)),
   Unit { symbol: "", dimension: :plain_number, size: Ratio(1) },
 ]
 

@@ -24,6 +24,9 @@ const equal_quantities: List<Text> = [
   "50keV = 0.05MeV = 50000eV = 5e4eV",
   "25 mJ/cm² = 0.025 J/㎠ = 250 J/m2",
   "1e15 cm⁻² = 1E+15/cm2 = 1e19 m-2",
+  "0.5 ℃/s = 30 C/min = 30 K/min",
+  "1 Å/s = 0.1 nm/s = 6 nm/min = 60 Å/min",
+  "7° = 7 deg",
   "3000rpm = 3e3 rpm",
   "7 = 7.0",
 ]
