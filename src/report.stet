@@ -168,7 +168,7 @@ pub fn write(experiment: Experiment) -> Text {
   pairs = comparisons.fair_pairs(runs.rows)
   tangled = tangles.find(runs.rows, experiment.settings.size, pairs)
   compared = experiment.wafers.size.with_noun("wafer", "wafers")
-  "{compared} compared, {experiment.wafers_left_out.size} left out\n"
+  "{compared} compared, {experiment.wafers_left_out.size.with_commas()} left out\n"
     + section("Left out", left_out(experiment))
     + section("Outside the limits, but still compared", outside_limits(experiment))
     + section("Full settings", full_settings(experiment))

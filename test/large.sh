@@ -1,0 +1,29 @@
+#!/bin/sh
+# Runs the built program on far more wafers than a laboratory's experiment has: 2,000 of them, with
+# 30 settings, at the end of a chain of 10,000 recipes.
+set -eu
+
+awk 'BEGIN {
+  for (s = 0; s < 30; s++) {
+    print "setting p" s ": 1 .. 5000 mTorr"
+    all = all "p" s "=20mTorr,"
+  }
+  for (r = 10000; r > 0; r--) print "recipe r" r " = r" r - 1
+  print "recipe r0: " all
+
+  # Wafers come in twos that differ only in p0. From one two to the next, p1, p2 and p3 all change.
+  for (w = 0; w < 2000; w++) {
+    level = int(w / 2) + 1
+    printf "wafer W%d = r10000: p0=%dTorr, p1=%dmTorr, p2=%de-3Torr, p3=%dmTorr\n", w, w % 2 + 1, level, level, 2000 - level
+  }
+}' > lot
+
+"$PROGRAM" lot > out
+test "$(head -n 1 out)" = '2,000 wafers compared, 0 left out'
+test "$(grep -c '^  p0 .* vs ' out)" = 1000
+grep -qx '  p1, p2 and p3 always changed together.' out
+grep '^  wafer S' out > suggested
+test "$(wc -l < suggested)" = 2
+
+cat lot suggested | "$PROGRAM" > out
+test "$(tail -n 2 out | tr -d '\n')" = 'Tangled settings  None.'
