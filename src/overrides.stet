@@ -29,19 +29,25 @@ pub fn apply(settings: [Setting], inherited: [Value?], overrides: [Suboption]) -
   require inherited.size == settings.size
   claim if succeeds { result.size == settings.size }
 
-  // It only succeeds if every override was read, and has taken effect.
-  claim if succeeds {
-    every override in overrides {
-      override is :known(key, some(text))
-        and key < settings.size
-        and settings[key].read(text) succeeds
-        and result[key] == some(settings[key].read(text))
-    }
+  // It succeeds just if every override can be read and no key is repeated, even with the same
+  // value.
+  spec are_readable = every override in overrides {
+    override is :known(key, some(text))
+      and key < settings.size
+      and settings[key].read(text) succeeds
   }
 
-  // It refuses a key that's repeated, even with the same value.
+  spec are_distinct = every key in 0..settings.size {
+    overrides.count(override => sets(override, key)) <= 1
+  }
+
+  claim succeeds == (are_readable and are_distinct)
+
+  // Every override takes effect.
   claim if succeeds {
-    every key in 0..settings.size { overrides.count(override => sets(override, key)) <= 1 }
+    every override in overrides {
+      override is :known(key, some(text)) and result[key] == some(settings[key].read(text))
+    }
   }
 
   // Everything else is inherited.
@@ -52,12 +58,21 @@ pub fn apply(settings: [Setting], inherited: [Value?], overrides: [Suboption]) -
   }
 
   var values = copy inherited, is_given = List.filled(settings.size, false)
-  for override in overrides {
+  for at, override in overrides {
+    invariant every key in 0..settings.size {
+      overrides[..at].count(done => sets(done, key)) == if is_given[key] { 1 } else { 0 }
+    }
+
     match override {
       :unknown(written) => fail BadOverride.unknown_key(written)
       :known(key, written) => {
         setting = settings[key]
-        if is_given[key] { fail BadOverride.repeated_key(setting) }
+        if is_given[key] {
+          prove overrides[..at + 1].count(done => sets(done, key)) == 2
+          prove overrides.count(done => sets(done, key)) >= 2
+          fail BadOverride.repeated_key(setting)
+        }
+
         text = written else fail BadOverride.no_value(setting)
         value = setting.read(text) catch reason {
           fail BadOverride.bad_value(setting, text, reason)
