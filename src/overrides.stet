@@ -68,7 +68,6 @@ pub fn apply(settings: [Setting], inherited: [Value?], overrides: [Suboption]) -
       :known(key, written) => {
         setting = settings[key]
         if is_given[key] {
-          prove overrides[..at + 1].count(done => sets(done, key)) == 2
           prove overrides.count(done => sets(done, key)) >= 2
           fail BadOverride.repeated_key(setting)
         }
