@@ -17,3 +17,18 @@ SPEC.md is a short brief. These are the choices made where it's silent, which th
 5. Settings are said to have always changed together exactly when they did.
 6. No suggested wafer is outside the equipment's limits.
 7. If I run the suggested wafers, each tangled setting has a fair pair, or I'm told that the limits rule that out.
+
+## Other rules
+- A wafer is also left out if it has no base recipe, if that recipe is missing or left out, if nothing sets one of its settings, or if another wafer has its name.
+- A recipe with an unreadable override, a missing base or a circle of bases is left out, along with all that inherit from it, even if they override the bad key.
+- Only the first problem of each wafer or recipe is reported.
+- A line with an unknown first word, a bad name or bad limits stops the run. So does a setting or a recipe that's defined twice, or a file with no settings.
+- A key that's given twice in one list is refused, even with the same value. A stray comma is ignored, and so are spaces around a comma or an equals sign.
+- A word that isn't one of a setting's choices is unreadable. A quantity that isn't one of them is only outside the limits.
+- Choices that begin with numbers are quantities if their units convert to each other, and otherwise words, as in `1A | 1B`.
+- A temperature is a point on its scale and never a difference, so 5 K isn't 5 °C.
+- A number's exponent is at most 999 either way, since it's expanded exactly. Numbers have no thousands separators.
+- A value is printed in the unit of its limits, unless its digits would never end there. Then it's printed in a unit in which they do.
+- Full-width letters, digits and punctuation read as ASCII, and decomposed Hangul reads as composed.
+- Bytes that aren't UTF-8 are ignored in a comment, make an override or a base's name unreadable, and stop the run anywhere else.
+- A suggestion uses values that have been run, where the limits allow those, and otherwise a stated limit or choice. Suggestions are named S1, S2 and so on, skipping the names in use.
