@@ -5,26 +5,28 @@ fn is_same(a: Str, b: Str) -> Bool {
     and quantity(a).amount == quantity(b).amount
 }
 
-// Each line has one quantity, and every listed unit is on one of them.
+// Each line has one quantity, and every spelling of every listed unit is on one of them.
 const equal_quantities: List<Text> = [
-  "350C = 350 ℃ = 350도 = 350 degC = 623.15K = 662 °F = 662℉",
-  "-40 °C = -40F",
+  "350C = 350 ℃ = 350도 = 350 degC = 623.15K = 662 °F = 662℉ = 662 degF",
+  "-40 °C = -40F = 233.15 K",  // A scale has a size and a zero, so it takes two points to fix it.
   "1 atm = 760 Torr = 760000mTorr = 101325 Pa = 101325000 mPa = 1013.25 hPa = 101.325 ㎪",
   "1 bar = 1000 mbar = 0.1 MPa = 1e5 Pa",
   "0.00064516 psi = 4.4482216152605 Pa",  // A square inch in square meters, and a pound in newtons.
-  "0.02 Torr = 20 mTorr = 2e-2torr",
-  "1.5 h = 1.5시간 = 90 min = 90분 = 5400 s = 5400초 = 5.4e6 ms = 5.4e9 us",
+  "0.02 Torr = 20 mTorr = 2e-2torr = 20mtorr",
+  "1.5 h = 1.5 hr = 1.5시간 = 90 min = 90분 = 5400 s = 5400 sec = 5400초 = 5.4e6 ms",
+  "1 s = 1e6 us = 1e6 ㎲",
   "25.4 um = 25.4 ㎛ = 25.4 \u{b5}m = 1 mil = 25400 nm = 254000 \u{212b} = .0254 mm",
+  "2 mils = 508000 angstrom = 50.8 um",
   "1 m = 100 cm = 1000 mm",
   "0.3 kW = 300 W = 300000 mW",
   "-0.2 kV = -200 V = -2e5 mV",
-  "0.1 A = 100 mA = 1e5 uA",
+  "0.1 A = 100 mA = 1e5 uA = 1e5 ㎂",
   "13.56 MHz = 13560 kHz = 13560000 Hz = 0.01356 GHz",
-  "0.05 slm = 50 sccm",
+  "0.05 slm = 0.05 SLM = 0.05 slpm = 50 sccm = 50 SCCM",
   "50keV = 0.05MeV = 50000eV = 5e4eV",
   "25 mJ/cm² = 0.025 J/㎠ = 250 J/m2",
-  "1e15 cm⁻² = 1E+15/cm2 = 1e19 m-2",
-  "0.5 ℃/s = 30 C/min = 30 K/min",
+  "1e15 cm⁻² = 1e15 cm-2 = 1E+15/cm2 = 1e15 ions/cm2 = 1e19 m-2 = 1e19 m⁻² = 1e19/m2",
+  "0.5 ℃/s = 0.5 C/s = 0.5 K/s = 30 ℃/min = 30 C/min = 30 K/min",
   "1 Å/s = 0.1 nm/s = 6 nm/min = 60 Å/min",
   "7° = 7 deg",
   "3000rpm = 3e3 rpm",
@@ -37,11 +39,18 @@ test "equal quantities are the same in every unit" {
     spellings = line.split('=').map(spelling => spelling.trim())
     for spelling in spellings {
       expect is_same(spellings[0], spelling)
-      tried.add(quantity(spelling).unit.symbol)
+      tried.add(unicode.nfkc(spelling[number_size(spelling)..].trim()))
     }
   }
 
   expect known_units.all(unit => tried.has(unit.symbol))
+  expect known_units.flat_map(unit => unit.aliases).filter(alias => not tried.has(alias)) == []
+}
+
+test "a unit converts only to others of its own kind" {
+  kinds = "K Pa s m W V A Hz sccm eV J/m2 /m2 K/s nm/s deg rpm %".words().map(unit => "1 {unit}")
+  dimensions = kinds.map(text => quantity(text).unit.dimension) + [quantity("1").unit.dimension]
+  expect Set.of(dimensions).size == dimensions.size
 }
 
 test is_same {
