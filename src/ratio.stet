@@ -1,30 +1,98 @@
 // Exact fractions. A float can't tell that 0.02 Torr is 20 mTorr, and a decimal can't hold a torr
 // in pascals.
-import big { Integer, Nat }
+import big { Integer, Nat, NatDivision }
+
+part proofs/ratio
 
 // A number is expanded in full, so without a limit a few bytes could ask for gigabytes.
 const max_exponent = 999
 
-// Always in lowest terms, so `==` compares values.
+// It's always in lowest terms, which is why `==` compares values (`equals_by_value`).
 pub type Ratio { pub readonly numerator: Integer, pub readonly denominator: Nat }
   where not denominator.is_zero()
+  claim gcd_of(@numerator.magnitude.value(), @denominator.value()) == 1
 
-fn exact_quotient(dividend: Nat, divisor: Nat) -> Nat {
-  division = dividend.div_rem(divisor) else panic("a common divisor isn't zero")
-  division.quotient
+spec fn gcd_of(a: Int, b: Int) -> Int {
+  decreases b
+
+  if a < 0 or b <= 0 { a } else { gcd_of(b, a % b) }
+}
+
+// The ratio's value is exactly `top / bottom`.
+pub spec fn Ratio.equals(self, top: Int, bottom: Int) -> Bool {
+  bottom != 0 and @top() * bottom == top * @bottom()
+}
+
+pub spec fn Ratio.top(self) -> Int { @numerator.value() }
+pub spec fn Ratio.bottom(self) -> Int { @denominator.value() }
+
+// Two ratios are `==` exactly when they're the same number.
+pub proof fn Ratio.equals_by_value(self, other: Ratio) {
+  claim (self == other) == @equals(other.top(), other.bottom())
+
+  if @equals(other.top(), other.bottom()) {
+    lowest_terms_are_unique(
+      @numerator.magnitude.value(),
+      @bottom(),
+      other.numerator.magnitude.value(),
+      other.bottom(),
+    )
+    @numerator.equals_by_value(other.numerator)
+    @denominator.equals_by_value(other.denominator)
+  }
+}
+
+// A sum is the same however its first term is written.
+pub proof fn sum_of_equals(sum: Ratio, a: Ratio, b: Ratio, top: Int, bottom: Int) {
+  require a.equals(top, bottom)
+  require sum.equals(a.top() * b.bottom() + b.top() * a.bottom(), a.bottom() * b.bottom())
+  claim sum.equals(top * b.bottom() + b.top() * bottom, bottom * b.bottom())
+
+  big.multiply_both_sides(sum.bottom() * b.bottom(), a.top() * bottom, top * a.bottom())
+  big.multiply_both_sides(
+    bottom,
+    sum.top() * a.bottom() * b.bottom(),
+    (a.top() * b.bottom() + b.top() * a.bottom()) * sum.bottom(),
+  )
+  prove a.bottom() * (sum.top() * bottom * b.bottom())
+    == a.bottom() * ((top * b.bottom() + b.top() * bottom) * sum.bottom())
+}
+
+fn divide(dividend: Nat, divisor: Nat) -> NatDivision {
+  dividend.div_rem(divisor) else panic("a divisor isn't zero")
+}
+
+// The library's `Nat.gcd` has no claim, so nothing could be proved from it.
+fn gcd(a: Nat, b: Nat) -> Nat {
+  claim result.value() == gcd_of(a.value(), b.value())
+
+  var larger = a, smaller = b
+  while not smaller.is_zero() {
+    invariant gcd_of(larger.value(), smaller.value()) == gcd_of(a.value(), b.value())
+
+    remainder = divide(larger, smaller).remainder
+    larger = replace(edit smaller, remainder)
+  }
+
+  larger
 }
 
 fn reduced(numerator: Integer, denominator: Nat) -> Ratio {
-  common = numerator.magnitude.gcd(denominator)
-  magnitude = exact_quotient(numerator.magnitude, common)
+  require not denominator.is_zero()
+  claim result.equals(numerator.value(), denominator.value())
+
+  common = gcd(numerator.magnitude, denominator)
+  proof dividing_by_gcd(numerator.magnitude.value(), denominator.value())
+  magnitude = divide(numerator.magnitude, common).quotient
   Ratio {
     numerator: Integer.from_sign_and_magnitude(numerator.negative, magnitude),
-    denominator: exact_quotient(denominator, common),
+    denominator: divide(denominator, common).quotient,
   }
 }
 
 pub fn Ratio.new(numerator: Int, denominator: u64 = 1) -> Ratio {
   require denominator > 0
+  claim result.equals(numerator, denominator)
 
   reduced(Integer.from_int(numerator), Nat.from_u64(denominator))
 }
@@ -32,29 +100,34 @@ pub fn Ratio.new(numerator: Int, denominator: u64 = 1) -> Ratio {
 fn times(a: Integer, b: Nat) -> Integer { a.mul(b.to_integer()) }
 
 pub fn Ratio.add(self, other: Ratio) -> Ratio {
+  claim result.equals(@top() * other.bottom() + other.top() * @bottom(), @bottom() * other.bottom())
+
   sum = times(@numerator, other.denominator).add(times(other.numerator, @denominator))
   reduced(sum, @denominator.mul(other.denominator))
 }
 
 pub fn Ratio.sub(self, other: Ratio) -> Ratio {
+  claim result.equals(@top() * other.bottom() - other.top() * @bottom(), @bottom() * other.bottom())
+
   @add(Ratio { ..other, numerator: other.numerator.neg() })
 }
 
 pub fn Ratio.mul(self, other: Ratio) -> Ratio {
+  claim result.equals(@top() * other.top(), @bottom() * other.bottom())
+
   reduced(@numerator.mul(other.numerator), @denominator.mul(other.denominator))
 }
 
 pub fn Ratio.div(self, other: Ratio) -> Ratio {
   require not other.numerator.is_zero()
+  claim result.equals(@top() * other.bottom(), @bottom() * other.top())
 
   numerator = Integer.from_sign_and_magnitude(other.numerator.negative, other.denominator)
-  @mul(Ratio { numerator, denominator: other.numerator.magnitude })
+  reduced(@numerator.mul(numerator), @denominator.mul(other.numerator.magnitude))
 }
 
 pub fn Ratio.is_at_most(self, other: Ratio) -> Bool {
-  claim result
-    == (@numerator.value() * other.denominator.value()
-      <= other.numerator.value() * @denominator.value())
+  claim result == (@top() * other.bottom() <= other.top() * @bottom())
 
   times(@numerator, other.denominator).compare(times(other.numerator, @denominator)) <= 0
 }

@@ -135,7 +135,38 @@ pub fn Quantity.parse(text: Str) -> Quantity? {
   Quantity { amount: unit.amount_of(number), unit }
 }
 
-pub fn Unit.amount_of(self, reading: Ratio) -> Ratio { reading.mul(@size).add(@zero) }
+// `reading * size + zero` as a fraction of whole numbers, with nothing rounded or reduced.
+spec fn Unit.exact_top(self, reading: Ratio) -> Int {
+  reading.top() * @size.top() * @zero.bottom() + @zero.top() * reading.bottom() * @size.bottom()
+}
+
+spec fn Unit.exact_bottom(self, reading: Ratio) -> Int {
+  reading.bottom() * @size.bottom() * @zero.bottom()
+}
+
+pub fn Unit.amount_of(self, reading: Ratio) -> Ratio {
+  claim result.equals(@exact_top(reading), @exact_bottom(reading))
+
+  scaled = reading.mul(@size)
+  amount = scaled.add(@zero)
+  proof ratio.sum_of_equals(
+    amount,
+    scaled,
+    @zero,
+    reading.top() * @size.top(),
+    reading.bottom() * @size.bottom(),
+  )
+  amount
+}
+
+// Readings in any two units give `==` amounts exactly when they come to the same number.
+pub proof fn amounts_compare_exactly(a: Ratio, a_unit: Unit, b: Ratio, b_unit: Unit) {
+  claim (a_unit.amount_of(a) == b_unit.amount_of(b))
+    == (a_unit.exact_top(a) * b_unit.exact_bottom(b)
+      == b_unit.exact_top(b) * a_unit.exact_bottom(a))
+
+  a_unit.amount_of(a).equals_by_value(b_unit.amount_of(b))
+}
 
 fn Unit.write_exactly(self, amount: Ratio) -> Text? {
   number = try amount.sub(@zero).div(@size).decimal()
