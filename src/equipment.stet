@@ -96,7 +96,40 @@ pub fn Setting.limits_text(self) -> Text {
   }
 }
 
+// The same word, or the same number.
+pub spec fn is_same_value(a: Value, b: Value) -> Bool {
+  match a {
+    :word(word) => b is :word(other) and word.bytes == other.bytes
+    :amount(amount) => b is :amount(other) and amount.equals(other.top(), other.bottom())
+  }
+}
+
+// The other modules compare values by `==`, and so do their claims.
+pub proof fn Value.equals_by_value(self, other: Value) {
+  claim (self == other) == is_same_value(self, other)
+
+  if self is :amount(a) and other is :amount(b) { a.equals_by_value(b) }
+}
+
+// The value is between the two ends, or is one of the choices.
+pub spec fn Limits.include(self, value: Value) -> Bool {
+  opaque
+
+  match self {
+    :range(range) => value is :amount(amount)
+      and range.low.top() * amount.bottom() <= amount.top() * range.low.bottom()
+      and amount.top() * range.high.bottom() <= range.high.top() * amount.bottom()
+    :one_of(choices) => any choice in choices { is_same_value(choice, value) }
+  }
+}
+
 pub fn Setting.allows(self, value: Value) -> Bool {
+  claim result == @limits.include(value)
+
+  prove every choice: Value { (choice == value) == is_same_value(choice, value) } by {
+    choice.equals_by_value(value)
+  }
+
   match @limits {
     :range(range) =>
       value is :amount(amount) and range.low.is_at_most(amount) and amount.is_at_most(range.high)
@@ -107,6 +140,8 @@ pub fn Setting.allows(self, value: Value) -> Bool {
 // The values that the limits name. Of a range's ends, the one nearer to `value` comes first if
 // that's outside it.
 pub fn Setting.stated_values(self, value: Value) -> List<Value> {
+  claim result.size > 0 and every stated in result { @limits.include(stated) }
+
   match @limits {
     :one_of(choices) => choices
     :range(range) if value is :amount(amount) and range.high.is_at_most(amount) => [

@@ -43,3 +43,38 @@ test "a range includes its ends and nothing beyond them" {
   expect temperature.allows(temperature.read(each("-20 C", "0 C", "723.15 K")))
   expect not temperature.allows(temperature.read(each("-20.000000000000000001 C", "723.16 K")))
 }
+
+// A whole number of minutes, written in one of several units.
+data Minutes { count: i8, unit: TimeUnit }
+type TimeUnit = minutes | seconds | milliseconds
+
+fn Minutes.text(self) -> Text {
+  match @unit {
+    :minutes => "{@count} min"
+    :seconds => "{Int(@count) * 60}s"
+    :milliseconds => "{Int(@count) * 6}e4 ms"
+  }
+}
+
+test "the limits that are read are those that were written" (
+  a: Minutes,
+  b: Minutes,
+  value: Minutes,
+) {
+  choices = Setting.parse("time", "{a.text()} | off | {b.text()}")
+  expect choices.allows(choices.read(value.text()))
+    == (value.count == a.count or value.count == b.count)
+
+  limits = "{a.text()} .. {b.text()}"
+  if a.count > b.count {
+    expect Setting.parse("time", limits) fails BadLimits.backward
+    return
+  }
+
+  range = Setting.parse("time", limits)
+  expect range.allows(range.read(value.text())) == (a.count <= value.count <= b.count)
+}
+
+test "a lower end with no unit has the upper end's, with its zero" {
+  expect Setting.parse("temp", "32 .. 212 F").limits == Setting.parse("temp", "0 C .. 100 C").limits
+}

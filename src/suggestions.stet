@@ -11,7 +11,8 @@ import ./expansion { Row }
 pub data Suggestion { values: Row, origin: Size }
 
 spec fn is_within_limits(settings: [Setting], values: [Value]) -> Bool {
-  values.size == settings.size and every at in 0..settings.size { settings[at].allows(values[at]) }
+  values.size == settings.size
+    and every at in 0..settings.size { settings[at].limits.include(values[at]) }
 }
 
 fn count_outside_limits(settings: [Setting], row: [Value]) -> Int {
@@ -59,7 +60,7 @@ type Plan {
 // Returns `wanted` if it's allowed. Otherwise it prefers a value that's been run to one of the
 // limits themselves. It never returns `avoided`.
 fn Plan.allowed_value(self, at: Size, wanted: Value, avoided: Value?) -> Value? {
-  claim if result is some(value) { at < @settings.size and @settings[at].allows(value) }
+  claim if result is some(value) { at < @settings.size and @settings[at].limits.include(value) }
 
   setting = @settings[at]
   if setting.allows(wanted) and avoided != wanted { return wanted }
