@@ -1,0 +1,221 @@
+// Compares the printed report with a plain model, on generated files. The model sees a value only
+// as one of four levels, so it shares no arithmetic with the code.
+import arrays
+import ./helpers { Level }
+import ./notebook { Notebook }
+
+// A kind of setting. Each level has two spellings. `inside` has the levels that the limits allow,
+// and `printed` has all the values within the limits that a suggestion may give.
+table Kind    | limits: Str              | levels: Str                                      | inside: Str     | printed: Str {
+  temperature | "200 .. 450 C"           | "150C;423.15K 200C;392F 700F;7e2℉ 500도;773.15K" | "12"            | "200 °C;700 °F;450 °C"
+  pressure    | "5 mTorr ~ 0.5 Torr"     | "20mTorr;.02Torr 10Pa;0.1mbar 1mTorr;1e-3Torr 1atm;760Torr" | "01" | "5 mTorr;20 mTorr;10 Pa;500 mTorr"
+  gas         | "Ar | N2 | 산소 | O2=5%" | "Ar;Ar N2;Ｎ２ 산소;산소 O2=5%;O2=5%"            | "0123"          | "Ar;N2;산소;O2=5%"
+  frequency   | "off | 400 kHz"          | "off;off 2MHz;2e3kHz 0.4MHz;400kHz 1Hz;1.0Hz"    | "02"            | "off;400 kHz"
+  pinned      | "90 s .. 1.5 min"        | "90s;1.5min 1min;60s 2min;120초 1h;60분"         | "0"             | "90 s"
+  never_met   | "7 .. 8"                 | "0;-0 1;1.0 9;+9 10;1e1"                         | ""              | "7;8"
+}
+
+fn Kind.allows(self, level: Level) -> Bool { @inside.contains("{level}") }
+
+const names: List<Text> = ["a", "b", "c", "d"]
+const positions: List<Size> = [0, 1, 2, 3]
+
+data Written { level: Level, is_respelled: Bool }
+type Overrides = [Written?; 4]
+data Sample { is_derived: Bool, overrides: Overrides }
+type Samples = List<Sample> where it.size <= 8
+
+// The recipe `derived` inherits from `base`, and each wafer from one of the two.
+data Lot { kinds: [Kind; 4], base: [Written; 4], derived: Overrides, wafers: Samples }
+
+fn Lot.list(self, overrides: Overrides) -> Text {
+  positions
+    .filter_map(at => overrides[at].map(written => {
+      spellings = @kinds[at].levels.words().list()[written.level].split(';').list()
+      "{names[at]}={spellings[if written.is_respelled { 1 } else { 0 }]}"
+    }))
+    .join(", ")
+}
+
+fn Lot.text(self) -> Text {
+  var text = "recipe base: {@list(arrays.map(@base, written => some(written)))}\n"
+  text.add("recipe derived = base: {@list(@derived)}\n")
+  for at in positions { text.add("setting {names[at]}: {@kinds[at].limits}\n") }
+  for at, wafer in @wafers {
+    text.add(
+      "wafer W{at} = {if wafer.is_derived { "derived" } else { "base" }}: {@list(wafer.overrides)}\n"
+    )
+  }
+
+  text
+}
+
+fn Lot.recipe_level(self, is_derived: Bool, at: Size) -> Level {
+  if is_derived and @derived[at] is some(written) { written.level } else { @base[at].level }
+}
+
+fn Lot.rows(self) -> List<List<Level>> {
+  @wafers.map(
+    wafer => positions.map(
+      at => wafer.overrides[at]?.level else @recipe_level(wafer.is_derived, at)
+    )
+  )
+}
+
+// The settings that differ, for each two wafers.
+fn Lot.changes(self) -> List<List<Size>> {
+  rows = @rows()
+  rows.flat_map(a => rows.map(b => positions.filter(at => a[at] != b[at])))
+}
+
+fn Lot.tangled(self) -> List<Size> {
+  changes = @changes()
+  positions.filter(at => changes.any(changed => changed.has(at)) and not changes.has([at]))
+}
+
+fn report_on(text: Str) -> Text { write(expansion.expand(Notebook.parse(text))) }
+
+// Returns a section's lines, without the spaces that line them up.
+fn lines_under(title: Str, report: Str) -> List<Text> {
+  body = report.cut_text("\n{title}\n").1 else return []
+  lines = body.cut_text("\n\n").0.lines().map(line => line.words().list().join(" "))
+  lines.filter(line => line != "None.")
+}
+
+fn listed(settings: [Size]) -> Text {
+  joined = settings.map(at => copy names[at]).join(", ")
+  (others, some(last)) = joined.cut_last(',') else return joined
+  "{others} and{last}"
+}
+
+fn check_tangles(lot: Lot) {
+  changes = lot.changes()
+  var expected = List<Text>()
+  for at in lot.tangled() {
+    together =
+      positions.filter(other => changes.all(changed => changed.has(at) == changed.has(other)))
+    along_with = positions.filter(
+      other => not together.has(other)
+        and changes.all(changed => changed.has(other) or not changed.has(at))
+    )
+    ending = if together.size > 1 {
+      "always changed together{if along_with.is_empty() { "" } else { ", and never without {listed(along_with)}" }}"
+    } else if along_with.is_empty() {
+      "never changed alone, though what changed with it varied"
+    } else {
+      "never changed without {listed(along_with)}"
+    }
+
+    expected.push_unique("{listed(together)} {ending}.")
+  }
+
+  expect lines_under("Tangled settings", report_on(lot.text())) == expected
+}
+
+test "the printed tangles agree with a plain model" (lot: Lot) { check_tangles(lot) }
+
+// Generated wafers seldom change in step. So this makes a lot for every way in which three wafers
+// can agree and differ in four settings.
+fn small_lots(kinds: [Kind; 4]) -> List<Lot> {
+  patterns: List<[Level; 3]> = [[0, 0, 0], [0, 0, 1], [0, 1, 0], [0, 1, 1], [0, 1, 2]]
+  List.filled_by(625, number => {
+    columns = arrays.map([1, 5, 25, 125], place => patterns[number / place % 5])
+    wafers = List.filled_by(3, wafer => Sample {
+      is_derived: false,
+      overrides: arrays.map(columns, column => some(Written {
+        level: column[wafer],
+        is_respelled: false,
+      })),
+    })
+
+    Lot { kinds, base: [Written { level: 0, is_respelled: true }; 4], derived: [none; 4], wafers }
+  })
+}
+
+test "the printed tangles agree with it on every three wafers" {
+  for lot in small_lots([:gas; 4]) { check_tangles(lot) }
+}
+
+test "the printed repeats and warnings agree with a plain model" (lot: Lot) {
+  rows = lot.rows()
+  var repeated = List<Text>(), outside = List<Text>()
+  for index, row in rows {
+    same = List.filled_by(rows.size, other => other).filter(other => rows[other] == row)
+    if same.size > 1 {
+      repeated.push_unique(same.map(other => "W{other}").join(", "))
+    }
+
+    for at in positions.filter(at => not lot.kinds[at].allows(row[at])) {
+      outside.push("W{index}: {names[at]}")
+    }
+  }
+
+  report = report_on(lot.text())
+  warnings = lines_under("Outside the limits, but still compared", report)
+  expect lines_under("Repeats, with the same full settings", report) == repeated
+  expect warnings.map(line => copy line.cut_text(" is ").0) == outside
+}
+
+test "a printed suggestion is within the limits, with all that it inherits" (lot: Lot) {
+  for line in lines_under("Suggested wafers", report_on(lot.text())) {
+    (header, list) = line.cut(':')
+    for at in positions {
+      if "{list else ""},".cut_text(" {names[at]}=").1 is some(rest) {
+        expect lot.kinds[at].printed.split(';').has(rest.cut(',').0)
+      } else {
+        expect lot.kinds[at].allows(lot.recipe_level(header.ends_with("derived"), at))
+      }
+    }
+  }
+}
+
+// A setting with just one allowed value needs a wafer that was outside the limits in it alone.
+fn Lot.can_separate(self, at: Size) -> Bool {
+  @kinds[at] != :pinned
+    or @rows().any(row => positions.all(other => @kinds[other].allows(row[other]) == (other != at)))
+}
+
+fn check_pasting(lot: Lot) {
+  report = report_on(lot.text())
+  suggested = lines_under("Suggested wafers", report)
+  second_report = report_on(lot.text() + suggested.join("\n"))
+  expect lines_under("Left out", second_report) == []
+  expect lines_under("Outside the limits, but still compared", second_report)
+    == lines_under("Outside the limits, but still compared", report)
+
+  tangled = lot.tangled()
+  gained = lines_under("Fair comparisons", second_report)
+    .filter(line => tangled.any(at => line.starts_with(names[at])))
+  expect gained == lines_under("Fair comparisons that they would add", report)
+  for at in tangled {
+    expect gained.any(line => line.starts_with(names[at])) == lot.can_separate(at)
+  }
+
+  stuck = tangled.filter(at => not lot.can_separate(at))
+  expect lines_under("No wafer within the limits can separate", report)
+    == stuck.map(at => "{names[at]} (the limits are 90 s .. 90 s)")
+}
+
+test "pasting the suggestions back gives the comparisons that were promised" (lot: Lot) {
+  check_pasting(lot)
+}
+
+test "pasting them back does so for every three wafers, where the limits are tight" {
+  for lot in small_lots([:pinned, :pinned, :gas, :pressure]) { check_pasting(lot) }
+}
+
+test "a suggestion overrides a value of its recipe that's outside the limits" {
+  report = report_on("""
+    setting temp: 200 .. 450 C
+    setting time: 1 .. 60 s
+    setting gas: Ar | N2
+    recipe hot: temp=773.15K, time=1min, gas=Ar
+    wafer W1 = hot
+    wafer W2 = hot: time=30s, gas=N2
+    """)
+  expect lines_under("Suggested wafers", report) == [
+    "wafer S1 = hot: temp=450 °C, time=30 s, gas=N2",
+    "wafer S2 = hot: temp=450 °C, gas=N2",
+    "wafer S3 = hot: temp=450 °C",
+  ]
+}
