@@ -23,7 +23,8 @@ SPEC.md is a short brief. These are the choices made where it's silent, which th
 - A recipe with an unreadable override, a missing base or a circle of bases is left out, along with all that inherit from it, even if they override the bad key.
 - Only the first problem of each wafer or recipe is reported.
 - A line with an unknown first word, a bad name or bad limits stops the run. So does a setting or a recipe that's defined twice, or a file with no settings.
-- A key that's given twice in one list is refused, even with the same value. A stray comma is ignored, and so are spaces around a comma or an equals sign.
+- A choice or a unit that a suggested wafer's line couldn't carry stops the run too, such as one with a control character, or a choice that ends in a lone `#`. A name can't be just `#`.
+- A key that's given twice in one list is refused, even with the same value. A stray comma is ignored, and so are spaces around a comma or an equals sign, even in a choice such as `O2 = 5%`.
 - A word that isn't one of a setting's choices is unreadable. A quantity that isn't one of them is only outside the limits.
 - Choices that begin with numbers are quantities if their units convert to each other, and otherwise words, as in `1A | 1B`.
 - A temperature is a point on its scale and never a difference, so 5 K isn't 5 °C.

@@ -89,11 +89,16 @@ pub fn Setting.write(self, value: Value) -> Text {
   }
 }
 
-pub fn Setting.limits_text(self) -> Text {
+// Writes the range's two ends, or each of the choices.
+pub fn Setting.stated_texts(self) -> List<Text> {
   match @limits {
-    :range(range) => "{@write(:amount(range.low))} .. {@write(:amount(range.high))}"
-    :one_of(choices) => choices.map(choice => @write(choice)).join(" | ")
+    :range(range) => [@write(:amount(range.low)), @write(:amount(range.high))]
+    :one_of(choices) => choices.map(choice => @write(choice))
   }
+}
+
+pub fn Setting.limits_text(self) -> Text {
+  @stated_texts().join(if @limits is :range(_) { " .. " } else { " | " })
 }
 
 // The same word, or the same number.

@@ -1,7 +1,9 @@
 // Reads the laboratory's file into its settings, recipes and wafers. Overrides are kept as text,
 // since a mistake in one spoils only the wafers that depend on it.
+import printf
 import unicode
 import ./equipment { BadLimits, Setting }
+import ./suboptions
 
 // A recipe or a wafer, written as `NAME = BASE: OVERRIDES`.
 pub data Entry { line: Int, name: Text, base: Text?, overrides: Text }
@@ -18,6 +20,7 @@ pub type Mistake =
   | bad_name(Text)
   | defined_twice(Text)
   | bad_limits(BadLimits)
+  | unwritable(value: Text)
 
 pub data BadLine { line: Int, mistake: Mistake }
 
@@ -28,6 +31,7 @@ pub fn Mistake.message(self) -> Text {
     :bad_name(name) => "expected a name of one word, but found \"{name}\""
     :defined_twice(name) => "{name} is already defined"
     :bad_limits(reason) => reason.message
+    :unwritable(value) => "\"{value}\" couldn't be written in a wafer's overrides"
   }
 }
 
@@ -43,11 +47,11 @@ fn narrow(c: Char) -> Char {
 
 // Returns the line without its comment, and with one spelling for text that looks the same.
 fn normalize(line: [u8]) -> Text {
-  var text = ""
-  for c in unicode.nfc(line.utf8_lossy()).trim_prefix("\u{feff}").chars {
-    text.push_char(narrow(c))
-  }
+  var narrowed = ""
+  for c in line.utf8_lossy().trim_prefix("\u{feff}").chars { narrowed.push_char(narrow(c)) }
 
+  // Composing comes second, since a letter that was narrowed may compose with the accent after it.
+  text = unicode.nfc(narrowed)
   if text.trim().starts_with("#") { return "" }
 
   // The # has to stand alone, since wafers and targets often have names such as #2.
@@ -62,6 +66,7 @@ fn read_name(text: Str) -> Text {
   name = text.trim()
   if name.contains(replacement) { fail Mistake.not_utf8 }
   if name.is_empty() or not name.char_list().all(is_name_char) { fail Mistake.bad_name(name) }
+  if name == "#" { fail Mistake.bad_name(name) }  // At the end of a line, it would be a comment.
   name
 }
 
@@ -70,11 +75,25 @@ fn read_entry(line: Int, header: Str, overrides: Str) -> Entry {
   Entry { line, name: read_name(name), base: base.map(text => copy text.trim()), overrides }
 }
 
+// A suggested wafer may be given any value that the limits state, and its printed line is read as
+// part of the file. So the value has to come through printing and reading unchanged.
+fn is_writable(value: Str) -> Bool {
+  override = "key={value}"
+  not value.has(',') and normalize(printf.replace_control_chars(override)) == override
+}
+
 fn Notebook.add_setting(edit self, header: Str, limits: Str) {
   name = read_name(header)
   if limits.contains(replacement) { fail Mistake.not_utf8 }
   if @settings.any(setting => setting.name == name) { fail Mistake.defined_twice(name) }
-  setting = Setting.parse(name, limits) catch reason { fail Mistake.bad_limits(reason) }
+
+  // An override loses the spaces around an equals sign, so a choice such as "O2 = 5%" has to too.
+  tidy = suboptions.without_spaces_at_separators(limits)
+  setting = Setting.parse(name, tidy) catch reason { fail Mistake.bad_limits(reason) }
+  for value in setting.stated_texts() {
+    if not is_writable(value) { fail Mistake.unwritable(value) }
+  }
+
   @settings.push(setting)
 }
 

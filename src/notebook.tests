@@ -27,19 +27,29 @@ test "full-width forms and decomposed Hangul read as they look" {
   expect Notebook.parse(typed) == Notebook.parse("wafer 시료1=표준:온도=400도, 압력=5Pa")
 }
 
+test "a choice is spelled as an override would be" {
+  expect Notebook.parse("setting x: O2 = 5% | \u{ff45}\u{301}").settings
+    == [Setting.parse("x", "O2=5% | \u{e9}")]
+}
+
 fn mistake_in(input: [u8]) -> Text? {
   _ = Notebook.parse(input) catch bad { return "{bad.line}: {bad.mistake.message()}" }
   none
 }
 
 test mistake_in {
-  "\nwaffer W1 = a"                  => "2: expected a line that begins with setting, recipe or wafer"
-  "wafer W1 a: x=1"                  => `1: expected a name of one word, but found "W1 a"`
-  "recipe"                           => `1: expected a name of one word, but found ""`
-  "setting a,b: 1..2"                => `1: expected a name of one word, but found "a,b"`
-  "setting x: 1..2\nsetting x: 1..2" => "2: x is already defined"
-  "recipe a\nrecipe a"               => "2: a is already defined"
-  "setting x: 2..1"                  => "1: the lower limit is above the upper one"
+  "\nwaffer W1 = a"                    => "2: expected a line that begins with setting, recipe or wafer"
+  "wafer W1 a: x=1"                    => `1: expected a name of one word, but found "W1 a"`
+  "recipe"                             => `1: expected a name of one word, but found ""`
+  "setting a,b: 1..2"                  => `1: expected a name of one word, but found "a,b"`
+  "setting x: 1..2\nsetting x: 1..2"   => "2: x is already defined"
+  "recipe a\nrecipe a"                 => "2: a is already defined"
+  "recipe #: x=1"                      => `1: expected a name of one word, but found "#"`
+  "setting x: a #|b"                   => `1: "a #" couldn't be written in a wafer's overrides`
+  "setting x: a\u{1b}|b"               => "1: \"a\u{1b}\" couldn't be written in a wafer's overrides"
+  "setting x: 1..2 a\u{fe50}b"         => `1: "1 a,b" couldn't be written in a wafer's overrides`
+  "setting x: #1 | Ar #2 | 산소 | a:b" => none
+  "setting x: 2..1"                    => "1: the lower limit is above the upper one"
 }
 
 test "CP949 is refused in a name or a choice, and left for later in an override" {

@@ -219,3 +219,44 @@ test "a suggestion overrides a value of its recipe that's outside the limits" {
     "wafer S3 = hot: temp=450 °C",
   ]
 }
+
+// Pieces of text that mean something to the file's reader, or that printing changes.
+const odd_pieces: List<Text> = [
+  "",
+  "a",
+  "1",
+  " ",
+  "#",
+  "=",
+  ":",
+  "\u{fe50}",
+  "\u{1b}",
+  "\0",
+  "\u{200e}",
+  "\u{ff45}",
+  "\u{301}",
+  "\u{338}",
+]
+
+// In each of these, a suggestion has to print the text that stands for @.
+const odd_lots: List<Text> = [
+  "setting x: 1..5\nsetting y:@|1 W\nrecipe r\nwafer A=r:x=1,y=2W\nwafer B=r:x=2,y=3W",
+  "setting y:@|1 W\nsetting x: 1..5\nrecipe r\nwafer A=r:x=1,y=2W\nwafer B=r:x=2,y=3W",
+  "setting x: 1..5\nsetting y:1@..5@\nrecipe r\nwafer A=r:x=1,y=1@,\nwafer B=r:x=2,y=2@,",
+  "setting x: 1..5\nsetting @:1..5\nrecipe r\nwafer A=r:x=1,@=1\nwafer B=r:x=2,@=2",
+  "setting x: 1..5\nsetting y: 1..5\nrecipe @:x=2,y=1\nwafer A=@:x=1\nwafer B=@:y=2",
+]
+
+test "a suggestion can be pasted back, whatever its names, units and choices are made of" {
+  (template, first) = (each(odd_lots), each(odd_pieces))
+  for rest in odd_pieces.flat_map(second => odd_pieces.map(third => second + third)) {
+    text = template.replace("@", first + rest)
+    before = expansion.expand(Notebook.parse(text) catch _ { continue })
+    suggested = lines_under("Suggested wafers", write(before))
+    after = expansion.expand(Notebook.parse("{text}\n{suggested.join("\n")}"))
+    expect after.wafers.size == before.wafers.size + suggested.size
+    expect outside_limits(after) == outside_limits(before)
+    expect lines_under("Fair comparisons", write(after)).size
+      >= lines_under("Fair comparisons that they would add", write(before)).size
+  }
+}

@@ -10,7 +10,7 @@ pub port Suboptions {
 }
 
 // getsubopt would take these spaces as part of a key or a value.
-fn without_spaces_at_separators(list: Str) -> Text {
+pub fn without_spaces_at_separators(list: Str) -> Text {
   var tidy = "", needs_space = false
   for word in list.words() {
     if needs_space and word[0] is not ',' | '=' { tidy.push(' ') }
