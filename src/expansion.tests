@@ -67,3 +67,81 @@ test "a bad recipe spoils all that inherit from it" {
       "W2: its base recipe tail is left out",
     ]
 }
+
+// A recipe's or a wafer's line. There are at most five recipes, so a base of 5 is always missing.
+type Base = Int where 0 <= it <= 5
+type Given = absent | one | two | three | unreadable | twice
+data Line { base: Base?, given: [Given; 2] }
+type Lines = List<Line> where it.size <= 5
+
+fn Line.text(self, header: Str) -> Text {
+  overrides = [0, 1].map(at => match @given[at] {
+    :absent => ""
+    :unreadable => "s{at}=?"
+    :twice => "s{at}=1, s{at}=1"
+    else => "s{at}={@given[at].name}"
+  })
+
+  "{header}{@base.map(base => " = r{base}") else ""}: {overrides.join(",")}\n"
+}
+
+// Walks from the wafer up to its last ancestor. Returns none if the wafer has to be left out.
+fn model_values(recipes: [Line], wafer: Line) -> List<Value>? {
+  var chain: List<Line> = [wafer], next: Base? = try wafer.base
+  while next is some(base) {
+    if chain.size > recipes.size { return none }
+    chain.push(try recipes.get(base))
+    next = recipes[base].base
+  }
+
+  if chain.any(line => line.given.any(given => given is :unreadable | :twice)) { return none }
+  var values = List<Value>()
+  for at in 0..2 {
+    nearest = try chain.first_where(line => line.given[at] != :absent)
+    values.push(:word(nearest.given[at].name))
+  }
+
+  values
+}
+
+fn check_chains(recipes: [Line], wafers: [Line]) {
+  var text = "setting s0: one | two | three | 1\nsetting s1: one | two | three | 1\n"
+  for at, recipe in recipes { text.add(recipe.text("recipe r{at}")) }
+  var kept = List<(Text, List<Value>)>(), left_out = List<Text>()
+  for at, wafer in wafers {
+    text.add(wafer.text("wafer W{at}"))
+    if model_values(recipes, wafer) is some(values) {
+      kept.push(("W{at}", values))
+    } else {
+      left_out.push("W{at}")
+    }
+  }
+
+  experiment = expand(Notebook.parse(text))
+  expect experiment.wafers.map(wafer => (copy wafer.name, copy wafer.values)) == kept
+  expect experiment.wafers_left_out.map(left => copy left.entry.name) == left_out
+}
+
+test "any recipes and wafers agree with a plain model" (recipes: Lines, wafers: Lines) {
+  check_chains(recipes, wafers)
+}
+
+// Most generated files have a mistake near the wafer, so they seldom reach the end of a long chain.
+test "every way in which four recipes can inherit agrees with it" {
+  given: List<[Given; 2]> = [
+    [:one, :one],
+    [:two, :absent],
+    [:absent, :two],
+    [each(Given.three, :unreadable), :absent],
+  ]
+  wafers = List.filled_by(4, base => Line { base, given: [:absent, :absent] })
+  for number in 0..625 {
+    bases = [1, 5, 25, 125].map(place => number / place % 5)
+    recipes = List.filled_by(4, at => Line {
+      base: if bases[at] == 4 { none } else { bases[at] },
+      given: given[at],
+    })
+
+    check_chains(recipes, wafers)
+  }
+}
