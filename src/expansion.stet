@@ -2,7 +2,9 @@
 import ./equipment { Setting, Value }
 import ./notebook { Entry, Notebook }
 import ./overrides { BadOverride, Partial }
-import ./suboptions
+import ./records { Record, Records }
+
+part proofs/expansion
 
 // A value for each of the equipment's settings.
 pub type Row = List<Value>
@@ -46,70 +48,175 @@ fn Experiment.inherited_from(self, base: Text?) -> Partial {
   @recipes.get(name) else fail Reason.unknown_base(name)
 }
 
-// The entry's base has to have been expanded already.
-fn Experiment.values_of(self, entry: Entry) -> Partial {
-  inherited = @inherited_from(entry.base)
-  given = suboptions.split(entry.overrides, @settings.map(setting => copy setting.name))
-  overrides.apply(@settings, inherited, given) catch problem { fail Reason.bad_override(problem) }
+fn Experiment.values_of(self, records: Records, record: Record) -> Partial {
+  proved require @agrees_with(records), @is_settled(records, record.entry.base)
+  claim if succeeds { result.size == @settings.size }
+  claim if succeeds {
+    every links: Size {
+      if links >= @recipes.size { expands_to(records, record, links, result) }
+    }
+  }
+
+  claim if fails {
+    every links: Size { not records.is_sound(record, links) }
+  }
+
+  inherited = @inherited_from(record.entry.base)
+  overrides.apply(records.settings, inherited, record.overrides) catch problem {
+    fail Reason.bad_override(problem)
+  }
+}
+
+// Expands a recipe or leaves it out, unless that's been done.
+fn Experiment.settle(edit self, records: Records, name: Text) {
+  proved require @agrees_with(records)
+  proved require @is_settled(records, name)
+    or (records.recipes.get(name) is some(recipe) and @is_settled(records, recipe.entry.base))
+  claim @agrees_with(records), @is_settled(records, name)
+  claim every other: Text {
+    if (old self).is_settled(records, other) { @is_settled(records, other) }
+  }
+
+  if @recipes.has(name) or @recipes_left_out.has(name) { return }
+  recipe = records.recipes.get(name) else panic("a chain holds only recipes")
+  values = @values_of(records, recipe) catch reason {
+    @recipes_left_out[name] = LeftOut { entry: recipe.entry, reason }
+    return
+  }
+
+  @recipes[name] = values
 }
 
 // Expands a recipe, and before it those of its ancestors that haven't been.
-fn Experiment.add_recipe(edit self, entries: Map<Text, Entry>, name: Str) {
-  var chain = Set<Text>(), next: Text? = name
-  while next is some(current) and entries.get(current) is some(entry) {
+fn Experiment.add_recipe(edit self, records: Records, name: Text) {
+  proved require @agrees_with(records)
+  claim @agrees_with(records), @is_settled(records, name)
+  claim every other: Text {
+    if (old self).is_settled(records, other) { @is_settled(records, other) }
+  }
+
+  var chain = List<Text>(), seen = Set<Text>(), next: Text? = name
+  while next is some(current) and records.recipes.get(current) is some(recipe) {
+    invariant identical(self, old self)
+    invariant every link in seen { chain.has(link) }
+    invariant if chain.is_empty() {
+      next == name
+    } else {
+      chain[0] == name and inherits_from(records, chain[chain.size - 1], next)
+    }
+
+    invariant every at in 1..chain.size { inherits_from(records, chain[at - 1], chain[at]) }
+
     if @recipes.has(current) or @recipes_left_out.has(current) { break }
-    if chain.has(current) {
-      @recipes_left_out[current] = LeftOut { entry, reason: :circular }
+    if not seen.add(current) {
+      prove every at in 0..chain.size {
+        inherits_from(records, chain[at], if at + 1 < chain.size { chain[at + 1] } else { current })
+      }
+
+      prove every links: Size { not records.is_sound(recipe, links) } by {
+        circle_never_ends(records, chain, current, links)
+      }
+
+      @recipes_left_out[current] = LeftOut { entry: recipe.entry, reason: :circular }
       break
     }
 
-    chain.add(current)
-    next = entry.base
+    chain.push(current)
+    next = recipe.entry.base
   }
 
-  for link in reverse chain.keys() {
-    if @recipes_left_out.has(link) { continue }
-    entry = entries.get(link) else panic("the chain holds only recipes")
-    values = @values_of(entry) catch reason {
-      @recipes_left_out[link] = LeftOut { entry, reason }
-      continue
+  for at, link in reverse chain {
+    invariant @agrees_with(records)
+    invariant @is_settled(records, if at < chain.size { some(chain[at]) } else { next })
+    invariant every other: Text {
+      if (old self).is_settled(records, other) { @is_settled(records, other) }
     }
 
-    @recipes[link] = values
+    @settle(records, link)
   }
 }
 
-fn Experiment.wafer_of(self, entry: Entry, has_shared_name: Bool) -> Wafer {
+fn Experiment.wafer_of(self, records: Records, record: Record, has_shared_name: Bool) -> Wafer {
+  proved require @agrees_with(records),
+    every name, _ in records.recipes { @is_settled(records, name) }
+  proved require has_shared_name
+    == (records.wafers.count(other => other.entry.name == record.entry.name) > 1)
+  claim succeeds == records.is_usable(record)
+  claim if succeeds {
+    result.is_from(records, record) and @recipes.has(result.recipe)
+  }
+
+  proof pigeonhole(@recipes.keys(), name => name, records.recipes.keys())
   if has_shared_name { fail Reason.shared_name }
-  recipe = entry.base else fail Reason.no_base
+  recipe = record.entry.base else fail Reason.no_base
+  partial = @values_of(records, record)
+  prove expands_to(records, record, records.recipes.size, partial)
   var values = Row()
-  for at, value in @values_of(entry) {
+  for at, value in partial {
+    invariant values.size == at and every done in 0..at { partial[done] == some(values[done]) }
+
     values.push(value else fail Reason.unset(@settings[at].name))
   }
 
-  Wafer { name: entry.name, recipe, values }
+  Wafer { name: record.entry.name, recipe, values }
+}
+
+spec fn Wafer.is_from(self, records: Records, record: Record) -> Bool {
+  @name == record.entry.name and record.entry.base == @recipe and records.gives(record, @values)
+}
+
+fn expand_records(records: Records) -> Experiment {
+  claim result.settings == records.settings
+  claim result.wafers.size + result.wafers_left_out.size == records.wafers.size
+
+  // The usable wafers are kept, each with the nearest override of every setting.
+  spec usable = records.wafers.filter(record => records.is_usable(record))
+  claim result.wafers.size == usable.size
+    and every at in 0..usable.size { result.wafers[at].is_from(records, usable[at]) }
+
+  // All the others are left out, with a reason.
+  claim result.wafers_left_out.map(left => left.entry)
+    == records.wafers.filter(record => not records.is_usable(record)).map(record => record.entry)
+
+  var experiment = Experiment { settings: records.settings }
+  for name, _ in records.recipes { experiment.add_recipe(records, name) }
+
+  var uses = Map<Text, Int>()
+  for at, record in records.wafers {
+    invariant every name: Text {
+      (uses.get(name) else 0) == records.wafers[..at].count(other => other.entry.name == name)
+    }
+
+    uses.increment(record.entry.name)
+  }
+
+  var wafers = List<Wafer>(), wafers_left_out = List<LeftOut>()
+  for at, record in records.wafers {
+    spec kept = records.wafers[..at].filter(done => records.is_usable(done))
+
+    invariant wafers.size == kept.size
+      and every index in 0..kept.size { wafers[index].is_from(records, kept[index]) }
+    invariant wafers_left_out.map(left => left.entry)
+      == records.wafers[..at].filter(done => not records.is_usable(done)).map(done => done.entry)
+
+    wafer = experiment.wafer_of(
+      records,
+      record,
+      (uses.get(record.entry.name) else 0) > 1,
+    ) catch reason {
+      wafers_left_out.push(LeftOut { entry: record.entry, reason })
+      continue
+    }
+
+    wafers.push(wafer)
+  }
+
+  Experiment { ..experiment, wafers, wafers_left_out }
 }
 
 pub fn expand(notebook: Notebook) -> Experiment {
   // No wafer goes missing: each is either compared or reported.
   claim result.wafers.size + result.wafers_left_out.size == notebook.wafers.size
 
-  var experiment = Experiment { settings: notebook.settings }
-  for name, _ in notebook.recipes { experiment.add_recipe(notebook.recipes, name) }
-
-  var seen = Set<Text>(), shared_names = Set<Text>()
-  for entry in notebook.wafers {
-    if not seen.add(entry.name) { shared_names.add(entry.name) }
-  }
-
-  for entry in notebook.wafers {
-    wafer = experiment.wafer_of(entry, shared_names.has(entry.name)) catch reason {
-      experiment.wafers_left_out.push(LeftOut { entry, reason })
-      continue
-    }
-
-    experiment.wafers.push(wafer)
-  }
-
-  experiment
+  expand_records(Records(notebook))
 }

@@ -25,23 +25,35 @@ spec fn sets(suboption: Suboption, key: Int) -> Bool {
   suboption is :known(named, _) and named == key
 }
 
-pub fn apply(settings: [Setting], inherited: [Value?], overrides: [Suboption]) -> Partial {
-  require inherited.size == settings.size
-  claim if succeeds { result.size == settings.size }
-
-  // It succeeds just if every override can be read and no key is repeated, even with the same
-  // value.
-  spec are_readable = every override in overrides {
+// Every override can be read and no key is repeated, even with the same value.
+pub spec fn are_valid(settings: [Setting], overrides: [Suboption]) -> Bool {
+  are_readable = every override in overrides {
     override is :known(key, some(text))
       and key < settings.size
       and settings[key].read(text) succeeds
   }
 
-  spec are_distinct = every key in 0..settings.size {
+  are_distinct = every key in 0..settings.size {
     overrides.count(override => sets(override, key)) <= 1
   }
 
-  claim succeeds == (are_readable and are_distinct)
+  are_readable and are_distinct
+}
+
+pub spec fn override_of(overrides: [Suboption], key: Int) -> Suboption? {
+  overrides.first_where(override => sets(override, key))
+}
+
+// The value is what the override's text reads as, or there's neither.
+pub spec fn reads_as(setting: Setting, override: Suboption?, value: Value?) -> Bool {
+  given = override else return value is none
+  given is :known(_, some(text)) and setting.read(text) returns meant and value == some(meant)
+}
+
+pub fn apply(settings: [Setting], inherited: [Value?], overrides: [Suboption]) -> Partial {
+  require inherited.size == settings.size
+  claim if succeeds { result.size == settings.size }
+  claim succeeds == are_valid(settings, overrides)
 
   // Every override takes effect.
   claim if succeeds {
@@ -54,6 +66,18 @@ pub fn apply(settings: [Setting], inherited: [Value?], overrides: [Suboption]) -
   claim if succeeds {
     every key in 0..settings.size {
       overrides.any(override => sets(override, key)) or result[key] == inherited[key]
+    }
+  }
+
+  // The same two rules, key by key.
+  claim if succeeds {
+    every key in 0..settings.size {
+      override = override_of(overrides, key)
+      if override is none {
+        result[key] == inherited[key]
+      } else {
+        reads_as(settings[key], override, result[key])
+      }
     }
   }
 
