@@ -11,6 +11,12 @@ pub spec fn differ_only_in(a: [Value], b: [Value], setting: Int) -> Bool {
     and every at in 0..a.size { (a[at] != b[at]) == (at == setting) }
 }
 
+pub spec fn has_pair(rows: [Row], setting: Int) -> Bool {
+  any a in rows {
+    any b in rows { differ_only_in(a, b, setting) }
+  }
+}
+
 pub fn only_difference(a: [Value], b: [Value]) -> Size? {
   require a.size == b.size
   claim if result is some(setting) { differ_only_in(a, b, setting) }

@@ -142,10 +142,41 @@ pub fn Setting.allows(self, value: Value) -> Bool {
   }
 }
 
+// The limits allow more than one value.
+pub spec fn Limits.have_room(self) -> Bool {
+  match self {
+    :range(range) => range.low != range.high
+    :one_of(choices) => any choice in choices { choice != choices[0] }
+  }
+}
+
+pub proof fn Limits.allow_one_value(self, a: Value, b: Value) {
+  require not @have_room()
+  claim if @include(a) and @include(b) { a == b }
+
+  match self {
+    :range(range) => {
+      a.equals_by_value(:amount(range.low))
+      b.equals_by_value(:amount(range.low))
+    }
+    :one_of(choices) => {
+      prove every choice in choices {
+        (choice == a) == is_same_value(choice, a) and (choice == b) == is_same_value(choice, b)
+      } by {
+        choice.equals_by_value(a)
+        choice.equals_by_value(b)
+      }
+    }
+  }
+}
+
 // The values that the limits name. Of a range's ends, the one nearer to `value` comes first if
 // that's outside it.
 pub fn Setting.stated_values(self, value: Value) -> List<Value> {
   claim result.size > 0 and every stated in result { @limits.include(stated) }
+  claim if @limits.have_room() {
+    any stated in result { stated != result[0] }
+  }
 
   match @limits {
     :one_of(choices) => choices
