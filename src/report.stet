@@ -3,20 +3,12 @@ import printf
 import unicode
 import ./comparisons { Pair }
 import ./equipment { Setting }
-import ./expansion { Experiment, LeftOut, Row, Wafer }
+import ./expansion { Experiment, LeftOut, Wafer }
+import ./findings { Findings, Runs }
 import ./suggestions
 import ./tangles { Tangle }
 
-// Wafers with the same full settings are repeats of one run. They share a line of the report, since
-// each would make the same pairs.
-type Runs { rows: List<Row>, wafers: List<List<Wafer>> }
-
-fn Runs.new(wafers: [Wafer]) -> Runs {
-  groups = wafers.group_by(wafer => copy wafer.values)
-  Runs { rows: groups.keys(), wafers: groups.values() }
-}
-
-fn Runs.names(self, run: Size) -> Text { @wafers[run].map(wafer => copy wafer.name).join(", ") }
+fn wafer_names(wafers: [Wafer]) -> Text { wafers.map(wafer => copy wafer.name).join(", ") }
 
 // A section with no lines isn't printed.
 fn section(title: Str, lines: [Text]) -> Text {
@@ -81,12 +73,7 @@ fn full_settings(experiment: Experiment) -> List<Text> {
 }
 
 fn repeats(runs: Runs) -> List<Text> {
-  var lines = List<Text>()
-  for run, wafers in runs.wafers {
-    if wafers.size > 1 { lines.push(runs.names(run)) }
-  }
-
-  lines
+  runs.wafers.filter(wafers => wafers.size > 1).map(wafers => wafer_names(wafers))
 }
 
 fn fair_comparisons(settings: [Setting], runs: Runs, pairs: [Pair]) -> List<Text> {
@@ -94,7 +81,8 @@ fn fair_comparisons(settings: [Setting], runs: Runs, pairs: [Pair]) -> List<Text
     setting = settings[pair.setting]
     first = setting.write(runs.rows[pair.first][pair.setting])
     second = setting.write(runs.rows[pair.second][pair.setting])
-    [setting.name, "{first} vs {second}", "{runs.names(pair.first)} vs {runs.names(pair.second)}"]
+    names = "{wafer_names(runs.wafers[pair.first])} vs {wafer_names(runs.wafers[pair.second])}"
+    [setting.name, "{first} vs {second}", names]
   }))
 }
 
@@ -114,11 +102,6 @@ fn tangle_line(settings: [Setting], tangle: Tangle) -> Text {
     (false, false) => "{names} never changed without {others}."
     (false, true) => "{names} never changed alone, though what changed with it varied."
   }
-}
-
-fn tangled_settings(settings: [Setting], tangled: [Tangle]) -> List<Text> {
-  one_for_each_group = tangled.filter(tangle => tangle.together.first() == tangle.setting)
-  one_for_each_group.map(tangle => tangle_line(settings, tangle))
 }
 
 // Gives each suggestion the recipe of the wafer that it came from, and a name that isn't in use.
@@ -155,7 +138,7 @@ fn advice(experiment: Experiment, runs: Runs, tangled: [Size]) -> Text {
   settings = experiment.settings
   extra = suggested_wafers(experiment, runs, tangled)
   all_runs = Runs(experiment.wafers + extra)
-  gained = comparisons.fair_pairs(all_runs.rows).filter(pair => tangled.has(pair.setting))
+  gained = all_runs.pairs.filter(pair => tangled.has(pair.setting))
   stuck = tangled.filter(at => not gained.any(pair => pair.setting == at))
   stuck_lines = stuck.map(at => "{settings[at].name} (the limits are {settings[at].limits_text()})")
   section("Suggested wafers", extra.map(wafer => wafer_line(experiment, wafer)))
@@ -164,16 +147,15 @@ fn advice(experiment: Experiment, runs: Runs, tangled: [Size]) -> Text {
 }
 
 pub fn write(experiment: Experiment) -> Text {
-  runs = Runs(experiment.wafers)
-  pairs = comparisons.fair_pairs(runs.rows)
-  tangled = tangles.find(runs.rows, experiment.settings.size, pairs)
+  Findings { runs, tangled, groups } = Findings(experiment.wafers, experiment.settings.size)
+  tangle_lines = groups.map(group => tangle_line(experiment.settings, group))
   compared = experiment.wafers.size.with_noun("wafer", "wafers")
   "{compared} compared, {experiment.wafers_left_out.size.with_commas()} left out\n"
     + section("Left out", left_out(experiment))
     + section("Outside the limits, but still compared", outside_limits(experiment))
     + section("Full settings", full_settings(experiment))
     + section("Repeats, with the same full settings", repeats(runs))
-    + section("Fair comparisons", or_none(fair_comparisons(experiment.settings, runs, pairs)))
-    + section("Tangled settings", or_none(tangled_settings(experiment.settings, tangled)))
-    + advice(experiment, runs, tangled.map(tangle => tangle.setting))
+    + section("Fair comparisons", or_none(fair_comparisons(experiment.settings, runs, runs.pairs)))
+    + section("Tangled settings", or_none(tangle_lines))
+    + advice(experiment, runs, tangled)
 }

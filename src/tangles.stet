@@ -1,7 +1,9 @@
 // Finds the settings that vary but have no fair pair, and what each of them changed with.
-import ./comparisons { Pair }
+import ./comparisons { Pair, differ_only_in, has_pair }
 import ./equipment { Value }
 import ./expansion { Row }
+
+part proofs/tangles
 
 // Whenever two rows differ in `setting`, they differ in `other` too.
 spec fn only_changed_with(rows: [Row], setting: Int, other: Int) -> Bool {
@@ -10,6 +12,13 @@ spec fn only_changed_with(rows: [Row], setting: Int, other: Int) -> Bool {
       if a.get(setting) != b.get(setting) { a.get(other) != b.get(other) }
     }
   }
+}
+
+// The setting varies, but has no fair pair.
+pub spec fn is_tangled(rows: [Row], setting: Int) -> Bool {
+  (any a in rows {
+    any b in rows { a.get(setting) != b.get(setting) }
+  }) and not has_pair(rows, setting)
 }
 
 fn never_changes_without(rows: [Row], setting: Size, other: Size) -> Bool {
@@ -44,6 +53,8 @@ fn tangle_of(rows: [Row], width: Size, setting: Size) -> Tangle {
 
   var together = List<Size>(), along_with = List<Size>()
   for other in 0..width {
+    invariant are_in_order(together, other) and are_in_order(along_with, other)
+
     if not never_changes_without(rows, setting, other) { continue }
     if never_changes_without(rows, other, setting) {
       together.push(other)
@@ -55,19 +66,29 @@ fn tangle_of(rows: [Row], width: Size, setting: Size) -> Tangle {
   Tangle { setting, together, along_with }
 }
 
-spec fn is_accurate(tangle: Tangle, rows: [Row], width: Int) -> Bool {
-  every other in 0..width {
-    follows = only_changed_with(rows, tangle.setting, other)
-    leads = only_changed_with(rows, other, tangle.setting)
-    tangle.together.has(other) == (follows and leads)
-      and tangle.along_with.has(other) == (follows and not leads)
+spec fn are_in_order(settings: [Size], width: Int) -> Bool {
+  every at, setting in settings {
+    setting < width and every later in settings[at + 1..] { setting < later }
   }
+}
+
+pub spec fn is_accurate(tangle: Tangle, rows: [Row], width: Size) -> Bool {
+  tangle.setting < width
+    and are_in_order(tangle.together, width)
+    and are_in_order(tangle.along_with, width)
+    and every other in 0..width {
+      follows = only_changed_with(rows, tangle.setting, other)
+      leads = only_changed_with(rows, other, tangle.setting)
+      tangle.together.has(other) == (follows and leads)
+        and tangle.along_with.has(other) == (follows and not leads)
+    }
 }
 
 // `pairs` are the rows' fair pairs.
 pub fn find(rows: [Row], width: Size, pairs: [Pair]) -> List<Tangle> {
   require rows.all(row => row.size == width)
   claim every tangle in result { is_accurate(tangle, rows, width) }
+  claim result.all_distinct(tangle => tangle.setting)
 
   // A setting is tangled just if it varies and has no fair pair.
   claim every setting in 0..width {
@@ -78,6 +99,9 @@ pub fn find(rows: [Row], width: Size, pairs: [Pair]) -> List<Tangle> {
 
   var tangles = List<Tangle>()
   for setting in 0..width {
+    invariant tangles.all_distinct(tangle => tangle.setting)
+      and every tangle in tangles { tangle.setting < setting }
+
     varies = rows.any(row => row[setting] != rows[0][setting])
     if varies and not pairs.any(pair => pair.setting == setting) {
       tangles.push(tangle_of(rows, width, setting))
@@ -85,4 +109,22 @@ pub fn find(rows: [Row], width: Size, pairs: [Pair]) -> List<Tangle> {
   }
 
   tangles
+}
+
+// Every tangled setting is in just one of the groups, and no other setting is in any.
+pub spec fn are_groups(groups: [Tangle], rows: [Row], width: Size) -> Bool {
+  (every group in groups { is_accurate(group, rows, width) })
+    and (every setting in 0..width {
+      is_tangled(rows, setting) == groups.any(group => group.together.has(setting))
+    })
+    and every first in 0..groups.size {
+      every second in first + 1..groups.size {
+        every setting in groups[first].together { not groups[second].together.has(setting) }
+      }
+    }
+}
+
+// Of the settings that always changed together, the first stands for them all.
+pub fn one_for_each_group(tangles: [Tangle]) -> List<Tangle> {
+  tangles.filter(tangle => tangle.together.first() == tangle.setting)
 }
