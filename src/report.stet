@@ -1,11 +1,11 @@
 // Writes the report that the command prints.
 import printf
 import unicode
+import ./advice { Advice, Proposal }
 import ./comparisons { Pair }
 import ./equipment { Setting }
 import ./expansion { Experiment, LeftOut, Wafer }
 import ./findings { Findings, Runs }
-import ./suggestions
 import ./tangles { Tangle }
 
 fn wafer_names(wafers: [Wafer]) -> Text { wafers.map(wafer => copy wafer.name).join(", ") }
@@ -104,51 +104,37 @@ fn tangle_line(settings: [Setting], tangle: Tangle) -> Text {
   }
 }
 
-// Gives each suggestion the recipe of the wafer that it came from, and a name that isn't in use.
-fn suggested_wafers(experiment: Experiment, runs: Runs, tangled: [Size]) -> List<Wafer> {
-  var taken = Set.of(experiment.wafers.map(wafer => copy wafer.name))
-  for left in experiment.wafers_left_out { taken.add(left.entry.name) }
-
-  var wafers = List<Wafer>(), number = 1
-  for suggestion in suggestions.suggest(experiment.settings, runs.rows, tangled) {
-    while not taken.add("S{number}") { number += 1 }
-    recipe = runs.wafers[suggestion.origin][0].recipe
-    wafers.push(Wafer { name: "S{number}", recipe, values: suggestion.values })
-  }
-
-  wafers
-}
-
 // Writes the wafer as a line that can be added to the laboratory's file.
-fn wafer_line(experiment: Experiment, wafer: Wafer) -> Text {
-  inherited = experiment.recipes.get(wafer.recipe) else panic("a wafer's recipe was expanded")
+fn wafer_line(settings: [Setting], proposal: Proposal) -> Text {
   var overrides = List<Text>()
-  for at, setting in experiment.settings {
-    value = wafer.values[at]
-    if inherited[at] != value { overrides.push("{setting.name}={setting.write(value)}") }
+  for at, setting in settings {
+    if proposal.overrides[at] is some(value) {
+      overrides.push("{setting.name}={setting.write(value)}")
+    }
   }
 
-  header = "wafer {wafer.name} = {wafer.recipe}"
+  header = "wafer {proposal.wafer.name} = {proposal.wafer.recipe}"
   if overrides.is_empty() { header } else { "{header}: {overrides.join(", ")}" }
 }
 
-// What the suggestions achieve is found afresh, just as it would be once they had been run.
-fn advice(experiment: Experiment, runs: Runs, tangled: [Size]) -> Text {
-  if tangled.is_empty() { return "" }
-  settings = experiment.settings
-  extra = suggested_wafers(experiment, runs, tangled)
-  all_runs = Runs(experiment.wafers + extra)
-  gained = all_runs.pairs.filter(pair => tangled.has(pair.setting))
-  stuck = tangled.filter(at => not gained.any(pair => pair.setting == at))
-  stuck_lines = stuck.map(at => "{settings[at].name} (the limits are {settings[at].limits_text()})")
-  section("Suggested wafers", extra.map(wafer => wafer_line(experiment, wafer)))
-    + section("Fair comparisons that they would add", fair_comparisons(settings, all_runs, gained))
-    + section("No wafer within the limits can separate", stuck_lines)
+fn advice_sections(settings: [Setting], advice: Advice) -> Text {
+  gained = fair_comparisons(settings, advice.runs, advice.gained)
+  stuck =
+    advice.stuck.map(at => "{settings[at].name} (the limits are {settings[at].limits_text()})")
+  section("Suggested wafers", advice.proposals.map(proposal => wafer_line(settings, proposal)))
+    + section("Fair comparisons that they would add", gained)
+    + section("No wafer within the limits can separate", stuck)
 }
 
 pub fn write(experiment: Experiment) -> Text {
   Findings { runs, tangled, groups } = Findings(experiment.wafers, experiment.settings.size)
   tangle_lines = groups.map(group => tangle_line(experiment.settings, group))
+  advice = if tangled.is_empty() {
+    ""
+  } else {
+    advice_sections(experiment.settings, Advice(experiment, runs, tangled))
+  }
+
   compared = experiment.wafers.size.with_noun("wafer", "wafers")
   "{compared} compared, {experiment.wafers_left_out.size.with_commas()} left out\n"
     + section("Left out", left_out(experiment))
@@ -157,5 +143,5 @@ pub fn write(experiment: Experiment) -> Text {
     + section("Repeats, with the same full settings", repeats(runs))
     + section("Fair comparisons", or_none(fair_comparisons(experiment.settings, runs, runs.pairs)))
     + section("Tangled settings", or_none(tangle_lines))
-    + advice(experiment, runs, tangled)
+    + advice
 }
