@@ -48,6 +48,15 @@ fn Experiment.inherited_from(self, base: Text?) -> Partial {
   @recipes.get(name) else fail Reason.unknown_base(name)
 }
 
+// The record's chain is sound, and these are the values that it gives.
+spec fn expands_to(records: Records, record: Record, links: Int, values: [Value?]) -> Bool {
+  records.is_sound(record, links)
+    and values.size == records.settings.size
+    and every key in 0..values.size {
+      overrides.reads_as(records.settings[key], records.nearest(record, key, links), values[key])
+    }
+}
+
 fn Experiment.values_of(self, records: Records, record: Record) -> Partial {
   proved require @agrees_with(records), @is_settled(records, record.entry.base)
   claim if succeeds { result.size == @settings.size }
@@ -178,8 +187,16 @@ fn expand_records(records: Records) -> Experiment {
   claim result.wafers_left_out.map(left => left.entry)
     == records.wafers.filter(record => not records.is_usable(record)).map(record => record.entry)
 
+  // A suggested wafer's overrides are chosen against these.
+  claim every name, values in result.recipes {
+    records.recipes.get(name) is some(recipe)
+      and expands_to(records, recipe, records.recipes.size, values)
+  }
+
   var experiment = Experiment { settings: records.settings }
   for name, _ in records.recipes { experiment.add_recipe(records, name) }
+
+  proof pigeonhole(experiment.recipes.keys(), name => name, records.recipes.keys())
 
   var uses = Map<Text, Int>()
   for at, record in records.wafers {

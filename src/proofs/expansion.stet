@@ -1,15 +1,6 @@
 // What holds while the recipes are being expanded.
 part of expansion
 
-// The record's chain is sound, and these are the values that it gives.
-spec fn expands_to(records: Records, record: Record, links: Int, values: [Value?]) -> Bool {
-  records.is_sound(record, links)
-    and values.size == records.settings.size
-    and every key in 0..values.size {
-      overrides.reads_as(records.settings[key], records.nearest(record, key, links), values[key])
-    }
-}
-
 // A recipe's chain has only recipes that were expanded before it, which limits its length.
 spec fn Experiment.agrees_with(self, records: Records) -> Bool {
   @settings == records.settings
