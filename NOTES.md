@@ -6,6 +6,7 @@ SPEC.md is a short brief. These are the choices made where it's silent, which th
 - **What do the laboratory's records look like?** No sample came with the brief, so the program reads a plain text file of its own design, which holds the equipment's limits, the recipes and the wafers.
 - **When can't a factor's effect be told apart?** Here, when it varies but has no fair pair. So a fractional factorial design counts as tangled, though a regression could separate its factors if their effects add up.
 - **When is a factor separated?** Here, once it has one fair pair. Not every one of its values gets a pair.
+- **Does rule 7 cover settings that the suggestions themselves tangle?** Here it covers those that the report calls tangled. If two settings were outside the limits on every wafer and never varied, the suggestions move both inside at once. The next report then calls them tangled, and suggests wafers for them.
 - **Is a recorded value outside the limits unreadable?** Here it isn't, since the wafer may really have been run that way. The wafer is compared, with a warning.
 - **May a value leave out its unit?** Here it may not. `pressure=20` is unreadable, since a wrong guess would make a false fair pair.
 

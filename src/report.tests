@@ -260,3 +260,22 @@ test "a suggestion can be pasted back, whatever its names, units and choices are
       >= lines_under("Fair comparisons that they would add", write(before)).size
   }
 }
+
+test "settings that were always outside the limits are tangled by the move inside them" {
+  lot = """
+    setting a: 1 .. 5
+    setting b: 1 .. 5
+    setting c: 1 .. 5
+    setting d: 1 .. 5
+    recipe r: c=9, d=9
+    wafer W1 = r: a=1, b=1
+    wafer W2 = r: a=2, b=2
+
+    """
+  second_lot = lot + lines_under("Suggested wafers", report_on(lot)).join("\n")
+  second_report = report_on(second_lot)
+  expect lines_under("Tangled settings", second_report) == ["c and d always changed together."]
+
+  third_lot = "{second_lot}\n{lines_under("Suggested wafers", second_report).join("\n")}"
+  expect lines_under("Tangled settings", report_on(third_lot)) == []
+}
