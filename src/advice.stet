@@ -39,7 +39,6 @@ fn new_names(experiment: Experiment, count: Size) -> List<Text> {
 
   var names = List<Text>(), number = 0
   while names.size < count {
-    invariant names.size <= count and names.all_distinct(name => name)
     invariant every name in names { taken.has(name) and not is_in_use(experiment, name) }
     invariant every name: Text {
       if is_in_use(experiment, name) { taken.has(name) }
@@ -130,12 +129,9 @@ pub fn Advice.new(experiment: Experiment, runs: Runs, tangled: [Size]) -> Advice
 
   spec planned_rows = runs.rows + planned.map(suggestion => suggestion.values)
   prove rows_of(wafers) == rows_of(experiment.wafers) + planned.map(suggestion => suggestion.values)
-  prove every row in planned_rows { rows_of(wafers).has(row) }
   prove every at in tangled {
     if has_pair(planned_rows, at) { has_pair(rows_of(wafers), at) }
   }
 
-  prove every at in tangled { stuck.has(at) != has_pair(rows_of(wafers), at) }
-  prove every at in stuck { is_inseparable(experiment.settings, runs.rows, at) }
   Advice { proposals, runs: all_runs, gained, stuck }
 }

@@ -154,19 +154,9 @@ pub proof fn Limits.allow_one_value(self, a: Value, b: Value) {
   require not @have_room()
   claim if @include(a) and @include(b) { a == b }
 
-  match self {
-    :range(range) => {
-      a.equals_by_value(:amount(range.low))
-      b.equals_by_value(:amount(range.low))
-    }
-    :one_of(choices) => {
-      prove every choice in choices {
-        (choice == a) == is_same_value(choice, a) and (choice == b) == is_same_value(choice, b)
-      } by {
-        choice.equals_by_value(a)
-        choice.equals_by_value(b)
-      }
-    }
+  if self is :range(range) {
+    a.equals_by_value(:amount(range.low))
+    b.equals_by_value(:amount(range.low))
   }
 }
 

@@ -106,7 +106,6 @@ fn Experiment.add_recipe(edit self, records: Records, name: Text) {
 
   var chain = List<Text>(), seen = Set<Text>(), next: Text? = name
   while next is some(current) and records.recipes.get(current) is some(recipe) {
-    invariant identical(self, old self)
     invariant every link in seen { chain.has(link) }
     invariant if chain.is_empty() {
       next == name
@@ -118,10 +117,6 @@ fn Experiment.add_recipe(edit self, records: Records, name: Text) {
 
     if @recipes.has(current) or @recipes_left_out.has(current) { break }
     if not seen.add(current) {
-      prove every at in 0..chain.size {
-        inherits_from(records, chain[at], if at + 1 < chain.size { chain[at + 1] } else { current })
-      }
-
       prove every links: Size { not records.is_sound(recipe, links) } by {
         circle_never_ends(records, chain, current, links)
       }
@@ -137,9 +132,6 @@ fn Experiment.add_recipe(edit self, records: Records, name: Text) {
   for at, link in reverse chain {
     invariant @agrees_with(records)
     invariant @is_settled(records, if at < chain.size { some(chain[at]) } else { next })
-    invariant every other: Text {
-      if (old self).is_settled(records, other) { @is_settled(records, other) }
-    }
 
     @settle(records, link)
   }
@@ -159,7 +151,6 @@ fn Experiment.wafer_of(self, records: Records, record: Record, has_shared_name: 
   if has_shared_name { fail Reason.shared_name }
   recipe = record.entry.base else fail Reason.no_base
   partial = @values_of(records, record)
-  prove expands_to(records, record, records.recipes.size, partial)
   var values = Row()
   for at, value in partial {
     invariant values.size == at and every done in 0..at { partial[done] == some(values[done]) }

@@ -64,7 +64,6 @@ pub fn Runs.new(wafers: [Wafer]) -> Runs {
   groups = wafers.group_by(wafer => copy wafer.values)
   rows = groups.keys()
   runs = Runs { rows, wafers: groups.values(), pairs: comparisons.fair_pairs(rows) }
-  prove runs.group(wafers)
   proof runs.pairs_carry_over(wafers)
   runs
 }

@@ -48,12 +48,6 @@ pub proof fn sum_of_equals(sum: Ratio, a: Ratio, b: Ratio, top: Int, bottom: Int
   require sum.equals(a.top() * b.bottom() + b.top() * a.bottom(), a.bottom() * b.bottom())
   claim sum.equals(top * b.bottom() + b.top() * bottom, bottom * b.bottom())
 
-  big.multiply_both_sides(sum.bottom() * b.bottom(), a.top() * bottom, top * a.bottom())
-  big.multiply_both_sides(
-    bottom,
-    sum.top() * a.bottom() * b.bottom(),
-    (a.top() * b.bottom() + b.top() * a.bottom()) * sum.bottom(),
-  )
   prove a.bottom() * (sum.top() * bottom * b.bottom())
     == a.bottom() * ((top * b.bottom() + b.top() * bottom) * sum.bottom())
 }
@@ -62,14 +56,12 @@ fn divide(dividend: Nat, divisor: Nat) -> NatDivision {
   dividend.div_rem(divisor) else panic("a divisor isn't zero")
 }
 
-// The library's `Nat.gcd` has no claim, so nothing could be proved from it.
+// Euclid's algorithm. The library's `Nat.gcd` has no claim, so nothing could be proved from it.
 fn gcd(a: Nat, b: Nat) -> Nat {
   claim result.value() == gcd_of(a.value(), b.value())
 
   var larger = a, smaller = b
   while not smaller.is_zero() {
-    invariant gcd_of(larger.value(), smaller.value()) == gcd_of(a.value(), b.value())
-
     remainder = divide(larger, smaller).remainder
     larger = replace(edit smaller, remainder)
   }

@@ -66,21 +66,11 @@ fn shortest_walks(settings: [Setting], rows: [Row], tangled: [Size]) -> List<Wal
     invariant walks_change(best, rows)
 
     for second in first + 1..rows.size {
-      invariant walks_change(best, rows)
-
-      for at in 0..settings.size {
-        invariant every done in 0..at {
-          differs[done] == (rows[first].get(done) != rows[second].get(done))
-        }
-
-        differs[at] = rows[first][at] != rows[second][at]
-      }
+      for at in 0..settings.size { differs[at] = rows[first][at] != rows[second][at] }
 
       (start, goal) = if is_outside[first] { (second, first) } else { (first, second) }
       cost = (is_outside[start], differs.count(is_different => is_different))
       for setting in tangled {
-        invariant walks_change(best, rows)
-
         if not differs[setting] or (best[setting] is some(walk) and walk.cost <= cost) { continue }
         best[setting] = Walk { start, goal, cost }
       }
@@ -176,10 +166,7 @@ fn Plan.pair_with_outlier(edit self, at: Size) {
     or every row in (old self).rows { not is_outside_only_in(@settings, row, at) }
 
   origin = @rows.find_where(row => outside_limits(@settings, row) == [at]) else return
-  spec outlier = @rows[origin]
-  moved = @moved_inside_limits(@rows[origin])
-  @suggest(moved, origin)
-  prove @rows.has(outlier) and differ_only_in(outlier, moved, at)
+  @suggest(@moved_inside_limits(@rows[origin]), origin)
 }
 
 // `rows` are distinct, and `tangled` has the settings that vary among them but have no fair pair.

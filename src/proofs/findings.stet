@@ -33,14 +33,10 @@ proof fn Runs.pairs_carry_over(self, wafers: [Wafer]) {
       }
     }
   } by {
-    prove @rows.has(a.values) and @rows.has(b.values)
     if @rows.find(a.values) is some(i) and @rows.find(b.values) is some(j) {
       prove @wafers[i].has(a) and @wafers[j].has(b) and i != j
       prove differ_only_in(@rows[i], @rows[j], setting)
         and differ_only_in(@rows[j], @rows[i], setting)
-      prove any pair in @pairs {
-        pair.first == min(i, j) and pair.second == max(i, j) and pair.setting == setting
-      }
     }
   }
 }

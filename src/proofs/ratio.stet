@@ -6,10 +6,7 @@ proof fn gcd_scales(a: Int, b: Int, factor: Int) {
   decreases b
   claim gcd_of(a * factor, b * factor) == gcd_of(a, b) * factor
 
-  if b > 0 {
-    gcd_scales(b, a % b, factor)
-    division_is_unique(a * factor, b * factor, a / b, a % b * factor)
-  }
+  if b > 0 { gcd_scales(b, a % b, factor) }
 }
 
 proof fn gcd_divides(a: Int, b: Int) {

@@ -8,7 +8,6 @@ pub proof fn repeats_change_nothing(rows: [Row], repeated: [Row], width: Size) {
     if is_accurate(tangle, rows, width) { is_accurate(tangle, repeated, width) }
   }
 
-  prove every setting: Int { has_pair(rows, setting) == has_pair(repeated, setting) }
   prove every setting: Int {
     every other: Int {
       only_changed_with(rows, setting, other) == only_changed_with(repeated, setting, other)
@@ -24,10 +23,6 @@ spec fn changed_together(rows: [Row], a: Int, b: Int) -> Bool {
 proof fn partner_is_tangled(rows: [Row], setting: Int, other: Int) {
   require is_tangled(rows, setting), changed_together(rows, setting, other)
   claim is_tangled(rows, other)
-
-  prove other == setting or every a in rows {
-    every b in rows { not differ_only_in(a, b, other) }
-  }
 }
 
 proof fn same_members(a: Tangle, b: Tangle, shared: Size, rows: [Row], width: Size) {
@@ -37,11 +32,8 @@ proof fn same_members(a: Tangle, b: Tangle, shared: Size, rows: [Row], width: Si
 
   prove changed_together(rows, a.setting, shared) and changed_together(rows, b.setting, shared)
   prove changed_together(rows, a.setting, b.setting)
-  prove changed_together(rows, a.setting, a.together[0])
-    and changed_together(rows, b.setting, b.together[0])
   prove changed_together(rows, b.setting, a.together[0])
     and changed_together(rows, a.setting, b.together[0])
-  prove b.together.has(a.together[0]) and a.together.has(b.together[0])
 }
 
 proof fn first_member_stands_for(tangle: Tangle, tangles: [Tangle], rows: [Row], width: Size) {
@@ -55,13 +47,12 @@ proof fn first_member_stands_for(tangle: Tangle, tangles: [Tangle], rows: [Row],
     found.together.first() == found.setting and found.together.has(tangle.setting)
   }
 
-  prove tangle.together.has(tangle.setting)
-
   first = tangle.together[0]
   prove first < width and changed_together(rows, tangle.setting, first)
+
+  // The group's first member is tangled too, so it has a tangle of its own.
   partner_is_tangled(rows, tangle.setting, first)
   if tangles.first_where(found => found.setting == first) is some(found) {
-    prove found.together.has(tangle.setting)
     same_members(tangle, found, tangle.setting, rows, width)
   }
 }
@@ -87,7 +78,6 @@ pub proof fn first_members_cover(tangles: [Tangle], groups: [Tangle], rows: [Row
     partner_is_tangled(rows, group.setting, member)
   }
 
-  prove groups.all_distinct(group => group.setting)
   prove every first in 0..groups.size {
     every second in first + 1..groups.size {
       every setting in groups[first].together { not groups[second].together.has(setting) }
