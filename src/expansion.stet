@@ -207,11 +207,8 @@ fn expand_records(records: Records) -> Experiment {
     invariant wafers_left_out.map(left => left.entry)
       == records.wafers[..at].filter(done => not records.is_usable(done)).map(done => done.entry)
 
-    wafer = experiment.wafer_of(
-      records,
-      record,
-      (uses.get(record.entry.name) else 0) > 1,
-    ) catch reason {
+    has_shared_name = (uses.get(record.entry.name) else 0) > 1
+    wafer = experiment.wafer_of(records, record, has_shared_name) catch reason {
       wafers_left_out.push(LeftOut { entry: record.entry, reason })
       continue
     }
