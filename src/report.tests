@@ -1,6 +1,5 @@
 // Compares the printed report with a plain model, on generated files. The model sees a value only
 // as one of four levels, so it shares no arithmetic with the code.
-import arrays
 import ./helpers { Level }
 import ./notebook { Notebook }
 
@@ -28,7 +27,7 @@ type Samples = List<Sample> where it.size <= 8
 // The recipe `derived` inherits from `base`, and each wafer from one of the two.
 data Lot { kinds: [Kind; 4], base: [Written; 4], derived: Overrides, wafers: Samples }
 
-fn Lot.list(self, overrides: Overrides) -> Text {
+fn Lot.list(self, overrides: [Written?]) -> Text {
   positions
     .filter_map(at => overrides[at].map(written => {
       spellings = @kinds[at].levels.words().list()[written.level].split(';').list()
@@ -38,7 +37,7 @@ fn Lot.list(self, overrides: Overrides) -> Text {
 }
 
 fn Lot.text(self) -> Text {
-  var text = "recipe base: {@list(arrays.map(@base, written => some(written)))}\n"
+  var text = "recipe base: {@list(@base.map(written => some(written)))}\n"
   text.add("recipe derived = base: {@list(@derived)}\n")
   for at in positions { text.add("setting {names[at]}: {@kinds[at].limits}\n") }
   for at, wafer in @wafers {
@@ -119,14 +118,12 @@ test "the printed tangles agree with a plain model" (lot: Lot) { check_tangles(l
 fn small_lots(kinds: [Kind; 4]) -> List<Lot> {
   patterns: List<[Level; 3]> = [[0, 0, 0], [0, 0, 1], [0, 1, 0], [0, 1, 1], [0, 1, 2]]
   List.filled_by(625, number => {
-    columns = arrays.map([1, 5, 25, 125], place => patterns[number / place % 5])
-    wafers = List.filled_by(3, wafer => Sample {
-      is_derived: false,
-      overrides: arrays.map(columns, column => some(Written {
-        level: column[wafer],
-        is_respelled: false,
-      })),
-    })
+    var wafers = List.filled(3, Sample { is_derived: false, overrides: [none; 4] })
+    for at, place in [1, 5, 25, 125] {
+      for wafer, level in patterns[number / place % 5] {
+        wafers[wafer].overrides[at] = Written { level, is_respelled: false }
+      }
+    }
 
     Lot { kinds, base: [Written { level: 0, is_respelled: true }; 4], derived: [none; 4], wafers }
   })
