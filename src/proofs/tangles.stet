@@ -75,6 +75,8 @@ pub proof fn first_members_cover(tangles: [Tangle], groups: [Tangle], rows: [Row
   prove every group in groups {
     every member in group.together { is_tangled(rows, member) }
   } by {
+    // A member changed together with the group's own setting, which is tangled.
+    prove member < width and changed_together(rows, group.setting, member)
     partner_is_tangled(rows, group.setting, member)
   }
 
