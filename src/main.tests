@@ -236,3 +236,17 @@ test "a line that can't be understood stops the run" {
 }
 
 test "an empty file is refused" { expect run_on("") == 2 and Stdout.out == "" }
+
+test "masks 2.1 and 2.10 aren't taken for the same mask" {
+  lot = """
+    setting mask: 2.1 | 2.9 | 2.10
+    setting temp: 200 .. 450 C
+    recipe a: mask=2.1, temp=350C
+    wafer W1 = a
+    wafer W2 = a: mask=2.10, temp=400C
+    """
+  expect run_on(lot) == 2 and Stdout.out == ""
+  expect Log.lines == [
+    "confounds: line 1: two choices are the same number, so list it once, or begin labels with a letter, as in v2.1 | v2.10",
+  ]
+}
