@@ -78,3 +78,23 @@ test "the limits that are read are those that were written" (
 test "a lower end with no unit has the upper end's, with its zero" {
   expect Setting.parse("temp", "32 .. 212 F").limits == Setting.parse("temp", "0 C .. 100 C").limits
 }
+
+// Text that reads as a number, though it could just as well be a revision, a slot or a plane.
+fn numerals() -> List<Text> {
+  endings = ["", "0", ".0", ".1", ".10", "E0", "E1"]
+  ["0", "1", "01", "+1", "2"].flat_map(start => endings.map(ending => "{start}{ending}"))
+}
+
+test "two choices that differ in their digits are told apart, or else refused" {
+  (suffix, others) = (each("", "A", "F", " x"), each("", " | off", " | 9B"))
+  for a in numerals() {
+    for b in numerals().filter(b => b != a) {
+      setting = Setting.parse("x", "{a}{suffix} | {b}{suffix}{others}") catch _ {
+        expect a.to_float() == b.to_float()
+        continue
+      }
+
+      expect setting.read("{a}{suffix}") != setting.read("{b}{suffix}")
+    }
+  }
+}
