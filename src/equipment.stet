@@ -17,6 +17,7 @@ pub table BadLimits | message: Str {
   not_numbers       | "each end of a range has to be a number"
   mixed_units       | "the limits have units that don't convert to each other"
   backward          | "the lower limit is above the upper one"
+  same_number       | "two choices are the same number, so list it once, or begin labels with a letter, as in v2.1 | v2.10"
 }
 
 pub table BadValue | message: Str {
@@ -58,9 +59,11 @@ fn parse_choices(name: Str, text: Str) -> Setting {
 
   quantities = written.filter_map(choice => Quantity.parse(choice))
   are_alike = quantities.all(quantity => quantity.unit.dimension == quantities[0].unit.dimension)
-  var choices = List<Value>()
+  var choices = List<Value>(), first_spelling = Map<Quantity, Text>()
   for choice in written {
     if are_alike and Quantity.parse(choice) is some(quantity) {
+      // 2.1 | 2.10 may be one number or two revisions. A wrong guess would make a false fair pair.
+      if first_spelling.get_or_insert(quantity, choice) != choice { fail BadLimits.same_number }
       choices.push_unique(:amount(quantity.amount))
     } else {
       choices.push_unique(:word(choice))
