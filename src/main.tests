@@ -250,3 +250,9 @@ test "masks 2.1 and 2.10 aren't taken for the same mask" {
     "confounds: line 1: two choices are the same number, so list it once, or begin labels with a letter, as in v2.1 | v2.10",
   ]
 }
+
+test "a comment doesn't hide the wafers of a file whose lines end in CR" {
+  lot = "setting temp: 200 .. 450 C  # chuck\rrecipe a: temp=350C\rwafer W1 = a\rwafer W2 = a\r"
+  expect run_on(lot) == 0
+  expect Stdout.out.starts_with("2 wafers compared, 0 left out\n")
+}
