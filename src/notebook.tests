@@ -61,3 +61,37 @@ test "CP949 is refused in a name or a choice, and left for later in an override"
 
   expect Notebook.parse(concat([each("# ", "wafer W1 = a: "), cp949])) succeeds
 }
+
+// CR LF, and each character after which Unicode says that a line must break.
+table Ending | text: Str {
+  lf         | "\n"
+  cr_lf      | "\r\n"
+  cr         | "\r"
+  vt         | "\u{b}"
+  ff         | "\u{c}"
+  nel        | "\u{85}"
+  line       | "\u{2028}"
+  paragraph  | "\u{2029}"
+}
+
+type LineKind = wafer | wafer_and_comment | comment | comment_in_cp949 | blank
+
+test "every wafer that an editor shows is read, with its line" (lines: List<(LineKind, Ending)>) {
+  var input = List<u8>(), expected = List<Entry>()
+  for at, (kind, ending) in lines {
+    match kind {
+      :wafer => input.extend("wafer W{at} = a: x=1")
+      :wafer_and_comment => input.extend("wafer W{at} = a: x=1 # note")
+      :comment => input.extend("# note")
+      :comment_in_cp949 => input.extend(concat(["# ", [0xbf, 0xc2, 0xb5, 0xe2]]))
+      :blank => input.extend(" ")
+    }
+
+    input.extend(ending.text)
+    if kind is :wafer | :wafer_and_comment {
+      expected.push(Entry { line: at + 1, name: "W{at}", base: "a", overrides: "x=1" })
+    }
+  }
+
+  expect Notebook.parse(input).wafers == expected
+}
