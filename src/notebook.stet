@@ -46,9 +46,9 @@ fn narrow(c: Char) -> Char {
 }
 
 // Returns the line without its comment, and with one spelling for text that looks the same.
-fn normalize(line: [u8]) -> Text {
+fn normalize(line: Str) -> Text {
   var narrowed = ""
-  for c in line.utf8_lossy().trim_prefix("\u{feff}").chars { narrowed.push_char(narrow(c)) }
+  for c in line.trim_prefix("\u{feff}").chars { narrowed.push_char(narrow(c)) }
 
   // Composing comes second, since a letter that was narrowed may compose with the accent after it.
   text = unicode.nfc(narrowed)
@@ -114,11 +114,17 @@ fn Notebook.add_line(edit self, line: Int, text: Str) {
   }
 }
 
+// Unicode's mandatory breaks. If one were read as a space, a comment would hide the next line.
+fn ends_line(c: Char) -> Bool {
+  c is '\n' | '\r' | '\u{b}' | '\u{c}' | '\u{85}' | '\u{2028}' | '\u{2029}'
+}
+
 pub fn Notebook.parse(input: [u8]) -> Notebook {
-  var notebook = Notebook {}, line = 0
-  for bytes in input.split('\n') {
-    line += 1
-    notebook.add_line(line, normalize(bytes)) catch mistake { fail BadLine { line, mistake } }
+  contents = input.utf8_lossy().replace("\r\n", "\n")
+  var notebook = Notebook {}
+  for at, text in unicode.split_where(contents, ends_line) {
+    line = at + 1
+    notebook.add_line(line, normalize(text)) catch mistake { fail BadLine { line, mistake } }
   }
 
   notebook
