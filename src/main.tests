@@ -256,3 +256,26 @@ test "a comment doesn't hide the wafers of a file whose lines end in CR" {
   expect run_on(lot) == 0
   expect Stdout.out.starts_with("2 wafers compared, 0 left out\n")
 }
+
+test "a suggestion names a choice that the limits list" {
+  lot = """
+    setting mask: 2.9 | 2.10
+    setting plane: 001 | 011
+    setting bay: 1F | 2F
+    recipe a: mask=2.9, plane=001, bay=1F
+    wafer W1 = a
+    wafer W2 = a: mask=2.10, plane=011, bay=2F
+    """
+  expect run_on(lot) == 0
+  expect Stdout.out.ends_with("""
+    Suggested wafers
+      wafer S1 = a: mask=2.10
+      wafer S2 = a: mask=2.10, plane=011
+
+    Fair comparisons that they would add
+      mask   2.9 vs 2.10  W1 vs S1
+      plane  001 vs 011   S1 vs S2
+      bay    2F vs 1F     W2 vs S2
+
+    """)
+}
