@@ -98,3 +98,15 @@ test "two choices that differ in their digits are told apart, or else refused" {
     }
   }
 }
+
+test "a choice is printed just as the limits list it" {
+  (suffix, others) = (each("", "A", "F", "도", "㎛", " x"), each("99 K", "off", "9B"))
+  for numeral in numerals() {
+    choice = "{numeral}{suffix}"
+    for limits in [choice, "{choice} | {others}", "{others} | {choice}"] {
+      setting = Setting.parse("x", limits)
+      expect setting.write(setting.read(choice)) == choice
+      expect setting.limits_text() == limits
+    }
+  }
+}
