@@ -6,7 +6,10 @@ import ./units { Quantity, Unit }
 pub type Value = amount(Ratio) | word(Text)
 
 pub data Range { low: Ratio, high: Ratio } where low.is_at_most(high)
-pub type Choices = List<Value> where it.size > 0
+
+// A choice keeps its text, since one that reads as a number may be a label, such as 2.10 or 1F.
+pub data Choice { text: Text, value: Value }
+pub type Choices = List<Choice> where it.size > 0
 pub type Limits = range(Range) | one_of(Choices)
 
 // A setting has no unit if all of its choices are words.
@@ -59,14 +62,18 @@ fn parse_choices(name: Str, text: Str) -> Setting {
 
   quantities = written.filter_map(choice => Quantity.parse(choice))
   are_alike = quantities.all(quantity => quantity.unit.dimension == quantities[0].unit.dimension)
-  var choices = List<Value>(), first_spelling = Map<Quantity, Text>()
+  var choices = List<Choice>(), first_spelling = Map<Quantity, Text>()
   for choice in written {
-    if are_alike and Quantity.parse(choice) is some(quantity) {
+    value: Value = if are_alike and Quantity.parse(choice) is some(quantity) {
       // 2.1 | 2.10 may be one number or two revisions. A wrong guess would make a false fair pair.
       if first_spelling.get_or_insert(quantity, choice) != choice { fail BadLimits.same_number }
-      choices.push_unique(:amount(quantity.amount))
+      :amount(quantity.amount)
     } else {
-      choices.push_unique(:word(choice))
+      :word(choice)
+    }
+
+    if not choices.any(earlier => earlier.value == value) {
+      choices.push(Choice { text: choice, value })
     }
   }
 
@@ -76,7 +83,11 @@ fn parse_choices(name: Str, text: Str) -> Setting {
 
 // An amount may be outside the limits, since a record says what was really run.
 pub fn Setting.read(self, text: Str) -> Value {
-  if @limits is :one_of(choices) and choices.has(:word(text)) { return :word(text) }
+  if @limits is :one_of(choices)
+      and choices.first_where(listed => listed.text == text) is some(choice) {
+    return choice.value
+  }
+
   unit = @unit else fail BadValue.not_a_choice
   quantity = Quantity.parse(text) else fail BadValue.not_a_number
   if quantity.unit.dimension == unit.dimension { return :amount(quantity.amount) }
@@ -86,6 +97,11 @@ pub fn Setting.read(self, text: Str) -> Value {
 
 // Writes one of this setting's values, so that `read` gives it back.
 pub fn Setting.write(self, value: Value) -> Text {
+  if @limits is :one_of(choices)
+      and choices.first_where(listed => listed.value == value) is some(choice) {
+    return choice.text
+  }
+
   match value {
     :word(word) => word
     :amount(amount) => (@unit else panic("a setting with an amount has a unit")).write(amount)
@@ -96,7 +112,7 @@ pub fn Setting.write(self, value: Value) -> Text {
 pub fn Setting.stated_texts(self) -> List<Text> {
   match @limits {
     :range(range) => [@write(:amount(range.low)), @write(:amount(range.high))]
-    :one_of(choices) => choices.map(choice => @write(choice))
+    :one_of(choices) => choices.map(choice => copy choice.text)
   }
 }
 
@@ -127,7 +143,7 @@ pub spec fn Limits.include(self, value: Value) -> Bool {
     :range(range) => value is :amount(amount)
       and range.low.top() * amount.bottom() <= amount.top() * range.low.bottom()
       and amount.top() * range.high.bottom() <= range.high.top() * amount.bottom()
-    :one_of(choices) => any choice in choices { is_same_value(choice, value) }
+    :one_of(choices) => any choice in choices { is_same_value(choice.value, value) }
   }
 }
 
@@ -141,7 +157,7 @@ pub fn Setting.allows(self, value: Value) -> Bool {
   match @limits {
     :range(range) =>
       value is :amount(amount) and range.low.is_at_most(amount) and amount.is_at_most(range.high)
-    :one_of(choices) => choices.has(value)
+    :one_of(choices) => choices.any(choice => choice.value == value)
   }
 }
 
@@ -149,7 +165,7 @@ pub fn Setting.allows(self, value: Value) -> Bool {
 pub spec fn Limits.have_room(self) -> Bool {
   match self {
     :range(range) => range.low != range.high
-    :one_of(choices) => any choice in choices { choice != choices[0] }
+    :one_of(choices) => any choice in choices { choice.value != choices[0].value }
   }
 }
 
@@ -172,7 +188,7 @@ pub fn Setting.stated_values(self, value: Value) -> List<Value> {
   }
 
   match @limits {
-    :one_of(choices) => choices
+    :one_of(choices) => choices.map(choice => copy choice.value)
     :range(range) if value is :amount(amount) and range.high.is_at_most(amount) => [
       :amount(range.high),
       :amount(range.low),

@@ -9,8 +9,8 @@ test limits_of {
   "1A|1B|1C"                            => "1A | 1B | 1C"
   "1 W | 2 V"                           => "1 W | 2 V"
   "1 | 2 W"                             => "1 | 2 W"
-  "1e3rpm|2000 rpm"                     => "1000 rpm | 2000 rpm"
-  "off | 400 kHz | 13.56 MHz | 0.4 MHz" => "off | 400 kHz | 13560 kHz"
+  "1e3rpm|2000 rpm"                     => "1e3rpm | 2000 rpm"
+  "off | 400 kHz | 13.56 MHz | 0.4 MHz" => "off | 400 kHz | 13.56 MHz"
 }
 
 test "limits that make no sense are refused" {
