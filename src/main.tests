@@ -279,3 +279,17 @@ test "a suggestion names a choice that the limits list" {
 
     """)
 }
+
+test "a bare 0 among the choices doesn't stop the others from converting" {
+  lot = """
+    setting bias: 0 | 100 W | 200 W
+    setting time: 0 | 60 s | 1 min
+    recipe a: bias=100 W, time=60 s
+    wafer W1 = a
+    wafer W2 = a: time=1 min
+    wafer W3 = a: bias=100W
+    wafer W4 = a: bias=0.1kW
+    """
+  expect run_on(lot) == 0
+  expect Stdout.out.contains("same full settings\n  W1, W2, W3, W4\n\nFair comparisons\n  None.\n")
+}
