@@ -110,3 +110,17 @@ test "a choice is printed just as the limits list it" {
     }
   }
 }
+
+test "equal quantities are the same choice, whatever else is listed" (
+  a: Minutes,
+  b: Minutes,
+  unit: TimeUnit,
+) {
+  respelled = Minutes { ..a, unit }.text()
+  for other in ["off", "0", "1A", "5 W", "2 rpm"] {
+    setting = Setting.parse("time", "{a.text()} | {other} | {b.text()}")
+    expect setting.read(respelled) == setting.read(a.text())
+    expect (setting.read(respelled) == setting.read(b.text())) == (a.count == b.count)
+    expect setting.read(respelled) != setting.read(other)
+  }
+}
