@@ -27,7 +27,7 @@ SPEC.md is a short brief. These are the choices made where it's silent, which th
 - A choice or a unit that a suggested wafer's line couldn't carry stops the run too, such as one with a control character, or a choice that ends in a lone `#`. A name can't be just `#`.
 - A key that's given twice in one list is refused, even with the same value. A stray comma is ignored, and so are spaces around a comma or an equals sign, even in a choice such as `O2 = 5%`.
 - A word that isn't one of a setting's choices is unreadable. A quantity that isn't one of them is only outside the limits.
-- Choices that begin with numbers are quantities if their units convert to each other, and otherwise words, as in `1A | 1B`.
+- Choices that begin with numbers are quantities if their units convert to each other, and otherwise words, as in `1A | 1B` or `0 | 100 W`. Either way, an equal quantity in any unit is that choice.
 - Two choices that are the same number in the same unit but are written differently, as in `2.1 | 2.10`, stop the run.
 - A temperature is a point on its scale and never a difference, so 5 K isn't 5 °C.
 - A number's exponent is at most 999 either way, since it's expanded exactly. Numbers have no thousands separators.

@@ -8,7 +8,7 @@ pub type Value = amount(Ratio) | word(Text)
 pub data Range { low: Ratio, high: Ratio } where low.is_at_most(high)
 
 // A choice keeps its text, since one that reads as a number may be a label, such as 2.10 or 1F.
-pub data Choice { text: Text, value: Value }
+pub data Choice { text: Text, quantity: Quantity?, value: Value }
 pub type Choices = List<Choice> where it.size > 0
 pub type Limits = range(Range) | one_of(Choices)
 
@@ -54,27 +54,36 @@ fn parse_range(name: Str, low_text: Str, high_text: Str) -> Setting {
   Setting { name, unit, limits: :range(Range { low: lowest, high: high.amount }) }
 }
 
-// Choices such as 1A | 1B | 1C begin with numbers, but they're labels. They're only quantities if
-// their units convert to each other.
-fn parse_choices(name: Str, text: Str) -> Setting {
-  written = text.split('|').map(choice => choice.trim())
-  if written.any(choice => choice.is_empty() or choice.has(',')) { fail BadLimits.no_limits }
+// `quantity` is what the text reads as, if anything.
+fn Choice.matches(self, text: Str, quantity: Quantity?) -> Bool {
+  @text == text or (@quantity is some(own) and quantity is some(other) and own.is_same_as(other))
+}
 
-  quantities = written.filter_map(choice => Quantity.parse(choice))
+// Choices such as 1A | 1B | 1C begin with numbers, but they're labels. They're only amounts if
+// their units convert to each other.
+fn parse_choices(name: Str, limits: Str) -> Setting {
+  written = limits.split('|').map(text => text.trim())
+  if written.any(text => text.is_empty() or text.has(',')) { fail BadLimits.no_limits }
+
+  quantities = written.filter_map(text => Quantity.parse(text))
   are_alike = quantities.all(quantity => quantity.unit.dimension == quantities[0].unit.dimension)
   var choices = List<Choice>(), first_spelling = Map<Quantity, Text>()
-  for choice in written {
-    value: Value = if are_alike and Quantity.parse(choice) is some(quantity) {
-      // 2.1 | 2.10 may be one number or two revisions. A wrong guess would make a false fair pair.
-      if first_spelling.get_or_insert(quantity, choice) != choice { fail BadLimits.same_number }
-      :amount(quantity.amount)
-    } else {
-      :word(choice)
+  for text in written {
+    quantity = Quantity.parse(text)
+
+    // 2.1 | 2.10 may be one number or two revisions. A wrong guess would make a false fair pair.
+    if quantity is some(key) and first_spelling.get_or_insert(key, text) != text {
+      fail BadLimits.same_number
     }
 
-    if not choices.any(earlier => earlier.value == value) {
-      choices.push(Choice { text: choice, value })
+    if choices.any(earlier => earlier.matches(text, quantity)) { continue }
+    value: Value = if are_alike and quantity is some(own) {
+      :amount(own.amount)
+    } else {
+      :word(text)
     }
+
+    choices.push(Choice { text, quantity, value })
   }
 
   unit: Unit? = if are_alike and quantities.first() is some(first) { first.unit } else { none }
@@ -83,13 +92,14 @@ fn parse_choices(name: Str, text: Str) -> Setting {
 
 // An amount may be outside the limits, since a record says what was really run.
 pub fn Setting.read(self, text: Str) -> Value {
+  parsed = Quantity.parse(text)
   if @limits is :one_of(choices)
-      and choices.first_where(listed => listed.text == text) is some(choice) {
+      and choices.first_where(listed => listed.matches(text, parsed)) is some(choice) {
     return choice.value
   }
 
   unit = @unit else fail BadValue.not_a_choice
-  quantity = Quantity.parse(text) else fail BadValue.not_a_number
+  quantity = parsed else fail BadValue.not_a_number
   if quantity.unit.dimension == unit.dimension { return :amount(quantity.amount) }
   if quantity.unit.dimension == :plain_number { fail BadValue.no_unit }
   fail BadValue.wrong_unit

@@ -113,6 +113,10 @@ fn Unit.named(written: Str) -> Unit? {
 
 pub data Quantity { amount: Ratio, unit: Unit }
 
+pub fn Quantity.is_same_as(self, other: Quantity) -> Bool {
+  @unit.dimension == other.unit.dimension and @amount == other.amount
+}
+
 // Returns the size of the number that the text begins with. The e of "5eV" isn't an exponent's.
 fn number_size(text: Str) -> Size {
   mantissa = ascii_set("+-.0123456789")
