@@ -293,3 +293,15 @@ test "a bare 0 among the choices doesn't stop the others from converting" {
   expect run_on(lot) == 0
   expect Stdout.out.contains("same full settings\n  W1, W2, W3, W4\n\nFair comparisons\n  None.\n")
 }
+
+test "a typeset minus sign doesn't make a different voltage" {
+  lot = """
+    setting bias: −100 V | 0 V | 100 V
+    recipe a
+    wafer W1 = a: bias=−100 V
+    wafer W2 = a: bias=-100 V
+    """
+  expect run_on(lot) == 0
+  expect not Stdout.out.contains("Outside the limits")
+  expect Stdout.out.contains("same full settings\n  W1, W2\n\nFair comparisons\n  None.\n")
+}
