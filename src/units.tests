@@ -94,3 +94,18 @@ test "what's written reads back as the same amount" (digits: i16, exponent: i8) 
     }
   }
 }
+
+// The minus sign, and the hyphens and dashes that a word processor may put in its place.
+const dashes = "\u{2212}\u{2010}\u{2011}\u{2012}\u{2013}\u{2014}\u{2015}"
+
+test "any dash is a minus sign, in a number, an exponent or a unit" {
+  for typed in ["-100 V", "-0.5", "2e-3 Torr", "1e15 cm-2", "5 s-1"] {
+    for dash in dashes.chars {
+      expect Quantity.parse(typed.replace("-", "{dash}")) == quantity(typed)
+    }
+  }
+}
+
+test "a raised minus in a unit that isn't listed is written so that it reads back" {
+  expect is_same("5 s⁻¹", each("5 s-1", written_in("s⁻¹", "5 s⁻¹")))
+}
