@@ -30,7 +30,7 @@ SPEC.md is a short brief. These are the choices made where it's silent, which th
 - Choices that begin with numbers are quantities if their units convert to each other, and otherwise words, as in `1A | 1B` or `0 | 100 W`. Either way, an equal quantity in any unit is that choice.
 - Two choices that are the same number in the same unit but are written differently, as in `2.1 | 2.10`, stop the run.
 - A temperature is a point on its scale and never a difference, so 5 K isn't 5 °C.
-- A number's exponent is at most 999 either way, since it's expanded exactly. Numbers have no thousands separators.
+- A number's exponent is at most 999 either way, since it's expanded exactly. Numbers have no thousands separators. In a quantity, a typeset minus or a dash reads as `-`.
 - A choice is printed just as the limits list it. Any other value is printed in the unit of its limits, unless its digits would never end there. Then it's printed in a unit in which they do.
 - A line ends at LF, CR LF, CR or any other of Unicode's line breaks, such as a word processor's, and so does a comment.
 - Full-width letters, digits and punctuation read as ASCII, and decomposed Hangul reads as composed.

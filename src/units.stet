@@ -86,8 +86,8 @@ const known_units: List<Unit> = [
   listed(:energy_per_area, "mJ/cm2", Ratio(1)),
   listed(:energy_per_area, "J/cm2", Ratio(1000)),
   listed(:energy_per_area, "J/m2", Ratio(1, 10)),
-  listed(:count_per_area, "/cm2 cm-2 cm−2 ions/cm2", Ratio(1)),
-  listed(:count_per_area, "/m2 m-2 m−2", Ratio(1, 10_000)),
+  listed(:count_per_area, "/cm2 cm-2 ions/cm2", Ratio(1)),
+  listed(:count_per_area, "/m2 m-2", Ratio(1, 10_000)),
   listed(:ramp_rate, "°C/s C/s K/s", Ratio(1)),
   listed(:ramp_rate, "°C/min C/min K/min", Ratio(1, 60)),
   listed(:film_rate, "nm/s", Ratio(1)),
@@ -98,9 +98,14 @@ const known_units: List<Unit> = [
   Unit { symbol: "", dimension: :plain_number, size: Ratio(1) },
 ]
 
+// Text that's pasted from a data sheet or a word processor may have a dash for its minus.
+fn with_plain_minus(text: Str) -> Text {
+  unicode.split_where(text, c => c is '\u{2212}' | '\u{2010}'..='\u{2015}').join("-")
+}
+
 // Returns none if the text couldn't be a unit, as when it's the rest of a mistyped number.
 fn Unit.named(written: Str) -> Unit? {
-  symbol = unicode.nfkc(written)
+  symbol = with_plain_minus(unicode.nfkc(written))  // NFKC gives cm⁻² a typeset minus.
   if known_units.first_where(unit => unit.symbol == symbol or unit.aliases.has(symbol))
       is some(unit) {
     return unit
@@ -130,7 +135,8 @@ fn number_size(text: Str) -> Size {
 }
 
 // Reads a number and its unit, such as "20mTorr" or "350 ℃".
-pub fn Quantity.parse(text: Str) -> Quantity? {
+pub fn Quantity.parse(written: Str) -> Quantity? {
+  text = with_plain_minus(written)
   size = number_size(text)
   number = try Ratio.parse(text[..size])
 
