@@ -305,3 +305,15 @@ test "a typeset minus sign doesn't make a different voltage" {
   expect not Stdout.out.contains("Outside the limits")
   expect Stdout.out.contains("same full settings\n  W1, W2\n\nFair comparisons\n  None.\n")
 }
+
+test "a tilt in 도 isn't printed as a temperature" {
+  lot = """
+    setting 틸트: 0~60도
+    setting 에너지: 10~200 keV
+    recipe a: 틸트=0도, 에너지=50keV
+    wafer W1 = a
+    wafer W2 = a: 틸트=7도, 에너지=80keV
+    """
+  expect run_on(lot) == 0
+  expect Stdout.out.contains("wafer S1 = a: 틸트=7 도\n") and not Stdout.out.contains("°C")
+}
