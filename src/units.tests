@@ -109,3 +109,21 @@ test "any dash is a minus sign, in a number, an exponent or a unit" {
 test "a raised minus in a unit that isn't listed is written so that it reads back" {
   expect is_same("5 s⁻¹", each("5 s-1", written_in("s⁻¹", "5 s⁻¹")))
 }
+
+// A spelling that may be another kind of unit has to be printed as it is, or the report would state
+// a guess. C and F are the exceptions, which NOTES.md puts to the owner.
+const safe_renamings = """
+  C>°C degC>°C F>°F degF>°F torr>Torr mtorr>mTorr sec>s 초>s us>μs 분>min hr>h 시간>h
+  angstrom>Å um>μm mils>mil uA>μA SCCM>sccm SLM>slm slpm>slm cm-2>/cm2 ions/cm2>/cm2 m-2>/m2
+  C/s>°C/s K/s>°C/s C/min>°C/min K/min>°C/min °>deg
+  """
+
+test "a unit is printed under another spelling only if that means the same" {
+  var renamings = List<Text>()
+  for spelling in known_units.flat_map(unit => unit.aliases + [unit.symbol]) {
+    printed = written_in(spelling, "7 {spelling}")
+    if printed != "7 {spelling}".trim() { renamings.push("{spelling}>{printed.trim_prefix("7 ")}") }
+  }
+
+  expect renamings.filter(renaming => not safe_renamings.words().has(renaming)) == []
+}
