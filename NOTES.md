@@ -9,6 +9,7 @@ SPEC.md is a short brief. These are the choices made where it's silent, which th
 - **Does rule 7 cover settings that the suggestions themselves tangle?** Here it covers those that the report calls tangled. If two settings were outside the limits on every wafer and never varied, the suggestions move both inside at once. The next report then calls them tangled, and suggests wafers for them.
 - **Is a recorded value outside the limits unreadable?** Here it isn't, since the wafer may really have been run that way. The wafer is compared, with a warning.
 - **May a value leave out its unit?** Here it may not. `pressure=20` is unreadable, since a wrong guess would make a false fair pair.
+- **What do 도, C and F mean?** Here they convert as temperatures. A tilt whose limits are in 도 is compared and printed in 도, but a wafer that gives it in ° is left out, and so is the reverse. C and F are printed as °C and °F, even if they stood for coulombs or farads. The alternative is for each setting to state its kind.
 
 ## Rules that must always hold
 1. Two wafers are called a fair pair only if their full settings differ in exactly one place, and no such pair is missed.

@@ -88,7 +88,7 @@ A value needs a unit if its limits have one. These convert, and any other unit, 
 
 | Quantity | Units |
 |-|-|
-| Temperature | °C (C, 도), K, °F (F) |
+| Temperature | °C (C), 도, K, °F (F) |
 | Pressure | mPa, Pa, hPa, kPa, MPa, mbar, bar, mTorr, Torr, atm, psi |
 | Time | μs (us), ms, s (초), min (분), h (시간) |
 | Length | Å, nm, μm (um), mil, mm, cm, m |

@@ -39,7 +39,9 @@ fn listed(dimension: Dimension, spellings: Str, size: Ratio, zero: Ratio = Ratio
 }
 
 const known_units: List<Unit> = [
-  listed(:temperature, "°C C degC 도", Ratio(1), zero: Ratio(27_315, 100)),
+  listed(:temperature, "°C C degC", Ratio(1), zero: Ratio(27_315, 100)),
+  // 도 may also be a degree of angle, so it isn't printed as °C.
+  listed(:temperature, "도", Ratio(1), zero: Ratio(27_315, 100)),
   listed(:temperature, "K", Ratio(1)),
   listed(:temperature, "°F F degF", Ratio(5, 9), zero: Ratio(45_967, 180)),
   listed(:pressure, "Pa", Ratio(1)),
