@@ -124,3 +124,5 @@ test "equal quantities are the same choice, whatever else is listed" (
     expect setting.read(respelled) != setting.read(other)
   }
 }
+
+test "a range can end at .5" { expect limits_of("0 .. .5 Torr") == "0 Torr .. 0.5 Torr" }
