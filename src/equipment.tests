@@ -126,3 +126,15 @@ test "equal quantities are the same choice, whatever else is listed" (
 }
 
 test "a range can end at .5" { expect limits_of("0 .. .5 Torr") == "0 Torr .. 0.5 Torr" }
+
+test "a range can have any two numbers as its ends, however they're written" {
+  in_order = ["-2e1", "-1.", "-.5", "0", ".25", "+.5", "0.75", "1.", "02", ".3e1", "4E0"]
+  (separator, unit) = (each(" .. ", " ~ ", "~"), each("", " W"))
+  for at, low in in_order {
+    for high in in_order[at..] {
+      setting = Setting.parse("x", "{low}{separator}{high}{unit}")
+      ends = [low, high].map(end => setting.write(setting.read("{end}{unit}")))
+      expect setting.stated_texts() == ends
+    }
+  }
+}
