@@ -32,6 +32,7 @@ pub table BadValue | message: Str {
 
 // Reads limits such as "200 .. 450 C", "5 mTorr ~ 1 Torr" or "Ar | N2".
 pub fn Setting.parse(name: Str, limits: Str) -> Setting {
+  if limits.contains("...") { fail BadLimits.not_numbers }  // "1...5" could end at 5 or at .5.
   (low, high) = limits.cut_text(if limits.has('~') { "~" } else { ".." })
   if high is some(upper) {
     parse_range(name, low.trim(), upper.trim())
@@ -41,8 +42,6 @@ pub fn Setting.parse(name: Str, limits: Str) -> Setting {
 }
 
 fn parse_range(name: Str, low_text: Str, high_text: Str) -> Setting {
-  // "1...5" could end at 5 or at .5.
-  if high_text.starts_with(".") { fail BadLimits.not_numbers }
   low = Quantity.parse(low_text) else fail BadLimits.not_numbers
   high = Quantity.parse(high_text) else fail BadLimits.not_numbers
   shares_unit = low.unit.dimension == :plain_number
