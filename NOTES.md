@@ -5,10 +5,14 @@ SPEC.md is a short brief. These are the choices made where it's silent, which th
 
 - **What do the laboratory's records look like?** No sample came with the brief, so the program reads a plain text file of its own design, which holds the equipment's limits, the recipes and the wafers.
 - **When can't a factor's effect be told apart?** Here, when it varies but has no fair pair. So a fractional factorial design counts as tangled, though a regression could separate its factors if their effects add up.
-- **When is a factor separated?** Here, once it has one fair pair. Not every one of its values gets a pair.
-- **Does rule 7 cover settings that the suggestions themselves tangle?** Here it covers those that the report calls tangled. If two settings were outside the limits on every wafer and never varied, the suggestions move both inside at once. The next report then calls them tangled, and suggests wafers for them.
+- **When is a factor separated?** Here, once it has one fair pair. Not every one of its values gets a pair. So if 450 °C and 600 W were only ever run together, but other temperatures and powers have fair pairs, the report says that nothing is tangled. The alternative is to report such values too.
+- **Does rule 7 cover settings that the suggestions themselves tangle?** Here it covers those that the report calls tangled. If a setting was outside the limits on every wafer and never varied, the suggestions move it inside, perhaps along with another. The next report may then call it tangled, and suggest more wafers. The alternative is to suggest those in the first report.
 - **Is a recorded value outside the limits unreadable?** Here it isn't, since the wafer may really have been run that way. The wafer is compared, with a warning.
 - **May a value leave out its unit?** Here it may not. `pressure=20` is unreadable, since a wrong guess would make a false fair pair.
+- **May a choice leave out its unit?** Here it isn't given one, as a range's lower end is. So `30 | 60 | 90 s` are words, and a wafer with `time=30s` is left out.
+- **Is a choice such as `2.10` a number or a label?** Here it's a number. So with `2.9 | 2.10`, a wafer's `2.1` reads as `2.10`, with no warning. Labels such as `v2.10` are safe. The alternative is a way to mark a setting's choices as labels.
+- **Does a range's lower end share the upper end's exponent?** Here it shares only the unit. So `1~5E15 /cm2` begins at 1 and not at 1E15, and a suggestion could give that dose.
+- **Is `#` between spaces always a comment?** Here it is. So `target=Ti # 2, time=30s` reads as `target=Ti`, with no warning, where `Ti #2` is a value. The alternative is to refuse a comment that looks like overrides.
 - **What do 도, C and F mean?** Here they convert as temperatures. A tilt whose limits are in 도 is compared and printed in 도, but a wafer that gives it in ° is left out, and so is the reverse. C and F are printed as °C and °F, even if they stood for coulombs or farads. The alternative is for each setting to state its kind.
 
 ## Rules that must always hold
