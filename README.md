@@ -101,7 +101,7 @@ A value needs a unit if its limits have one. These convert, and any other unit, 
 | Angle | deg (°) |
 
 ## What's proved
-The proofs begin once the file has been read and `getsubopt` has split its overrides, and they end with the lists that the report prints. They cover the runs that finish, and don't rule out a crash. The numbers are those of the rules in NOTES.md.
+The proofs begin once the file has been read and `getsubopt` has split its overrides, and they end with the lists that the report prints. Handing one step's answer to the next is only tested. The proofs cover the runs that finish, and don't rule out a crash. The numbers are those of the rules in NOTES.md.
 
 **Full settings (3, 4)**
 - A wafer is compared exactly when it has a base recipe, its chain of recipes ends with none missing, every override on the way is readable with no key unknown or repeated in one list, every setting is set, and no other wafer has its name. Every other wafer is listed as left out. Whether the reason given is the right one is only tested.
@@ -109,7 +109,7 @@ The proofs begin once the file has been read and `getsubopt` has split its overr
 
 **Units (2)**
 - Two values count as the same exactly when they're the same word or the same number.
-- Converting a reading by its unit's size and zero rounds nothing, so two readings count as the same exactly when they convert to the same number. The table of sizes and zeros, and refusing a unit of the wrong kind, are only tested.
+- Converting a reading by its unit's size and zero rounds nothing, so two readings count as the same exactly when they convert to the same number. The table of sizes and zeros, refusing a unit of the wrong kind, and matching a value to a choice are only tested.
 
 **Comparisons (1, 5)**
 - Wafers are grouped as repeats exactly when their full settings are the same.
@@ -119,17 +119,18 @@ The proofs begin once the file has been read and `getsubopt` has split its overr
 **Suggestions (6, 7)**
 - A suggested wafer's recipe, with the overrides that are chosen for it, gives every setting a value that's between the two ends of its limits, or is one of its choices. Reading the limits, and writing the wafer's line, are only tested.
 - Each suggested wafer has a name that no other wafer has.
-- Once they're run, each tangled setting has a fair pair, or else it's listed as one that no wafer can separate. It's only listed there if no new wafers within the limits could give it a pair, either with each other or with a wafer that's compared.
+- Once they're run, each setting that the report calls tangled has a fair pair, or else it's listed as one that no wafer can separate. It's only listed there if no new wafers within the limits could give it a pair, either with each other or with a wafer that's compared. Moving a value inside the limits may tangle another setting, which the next report deals with.
 - The comparisons that they would add are exactly the fair pairs that the tangled settings would then have.
 
 ## What's checked as it runs
 The program stops if the C code names a key that doesn't exist, or if a wafer or a recipe doesn't have one place for each setting. Only a bug could cause either.
 
 ## What's only tested
-- Reading the file, its numbers and its limits, and the C code. Splitting overrides, reading limits and following chains of recipes from the file's text are each compared with a plain model on generated input.
+- Reading the file, its numbers and its limits, and the C code. Splitting overrides, reading limits and following chains of recipes from the file's text are each compared with a plain model on generated input, and so is finding the wafers among comments and line endings.
+- That choices with different digits are told apart or refused, that equal quantities are the same choice, and that a choice is printed as it's listed.
 - The table of units. Every spelling of every unit is in a test, as is that a written amount reads back the same.
 - Printing. The printed pairs, repeats, tangles and warnings, and which wafers are left out, are compared with a plain model's on generated files. So are the tangles for every way that three wafers can differ in four settings.
 - That a suggested wafer's printed line reads back as that wafer. The lines are pasted back into generated files that have units, inherited recipes and values outside the limits, and into files with odd names, units and choices.
 - That the suggestions take at most one wafer for each tangled setting, if the recorded wafers are within the limits. They aren't always the fewest possible.
 
-Every two wafers are compared, so the time grows with the square of their number. With 30 settings, 1,000 wafers take about 0.3 s and 5,000 about 6 s.
+Every two wafers are compared, so the time grows with the square of their number. With 30 settings, 1,000 wafers take under a second and 5,000 about 10 s. Each fair pair has a line, so 2,000 wafers that all differ in just one setting print 2 million lines, and need about 650 MB.
