@@ -317,3 +317,49 @@ test "a tilt in 도 isn't printed as a temperature" {
   expect run_on(lot) == 0
   expect Stdout.out.contains("wafer S1 = a: 틸트=7 도\n") and not Stdout.out.contains("°C")
 }
+
+test "values that were only ever run together are named" {
+  lot = """
+    setting temp: 200 .. 450 C
+    setting power: 0 .. 600 W
+    recipe r: temp=350C, power=300W
+    wafer W1 = r
+    wafer W2 = r: temp=400C
+    wafer W3 = r: power=400W
+    wafer W4 = r: temp=450C, power=600W
+    wafer W5 = r: temp=250C, power=100W
+    wafer W6 = r: temp=250C, power=200W
+    wafer W7 = r: temp=523.15K, power=0.1kW
+    """
+  expect run_on(lot) == 0
+  expect Stdout.out == """
+    7 wafers compared, 0 left out
+
+    Full settings
+      wafer  recipe  temp    power
+      W1     r       350 °C  300 W
+      W2     r       400 °C  300 W
+      W3     r       350 °C  400 W
+      W4     r       450 °C  600 W
+      W5     r       250 °C  100 W
+      W6     r       250 °C  200 W
+      W7     r       250 °C  100 W
+
+    Repeats, with the same full settings
+      W5, W7
+
+    Fair comparisons
+      temp   350 °C vs 400 °C  W1 vs W2
+      power  300 W vs 400 W    W1 vs W3
+      power  100 W vs 200 W    W5, W7 vs W6
+
+    Tangled settings
+      None.
+
+    Values with no fair comparison
+      temp   450 °C  W4
+      temp   250 °C  W5, W6, W7
+      power  600 W   W4
+
+    """
+}
