@@ -276,3 +276,40 @@ test "settings that were always outside the limits are tangled by the move insid
   third_lot = "{second_lot}\n{lines_under("Suggested wafers", second_report).join("\n")}"
   expect lines_under("Tangled settings", report_on(third_lot)) == []
 }
+
+// How the report prints each of the four levels.
+table level_texts(kind: Kind) -> Str {
+  :temperature => "150 °C;200 °C;700 °F;500 °C"
+  :pressure    => "20 mTorr;10 Pa;1 mTorr;760000 mTorr"
+  :gas         => "Ar;N2;산소;O2=5%"
+  :frequency   => "off;2000 kHz;400 kHz;0.001 kHz"
+  :pinned      => "90 s;60 s;120 s;3600 s"
+  :never_met   => "0;1;9;10"
+}
+
+fn check_unpaired(lot: Lot) {
+  rows = lot.rows()
+  var expected = List<Text>()
+  for at in positions {
+    paired = rows.filter(a => rows.any(b => positions.filter(i => a[i] != b[i]) == [at]))
+    if paired.is_empty() { continue }  // It's constant, or else check_tangles expects it.
+    for row in rows {
+      if paired.any(other => other[at] == row[at]) { continue }
+      value = level_texts(lot.kinds[at]).split(';').list()[row[at]]
+      same = List.filled_by(rows.size, other => other).filter(other => rows[other][at] == row[at])
+      expected.push_unique("{names[at]} {value} {same.map(other => "W{other}").join(", ")}")
+    }
+  }
+
+  report = report_on(lot.text())
+  expect lines_under("Values with no fair comparison", report) == expected
+  expect report.contains("Values with no fair comparison") == not expected.is_empty()
+}
+
+test "each value of a setting with a fair pair is in one, or else is named" (lot: Lot) {
+  check_unpaired(lot)
+}
+
+test "each value is in a fair pair or is named, for every three wafers" {
+  for lot in small_lots([:temperature, :pressure, :frequency, :pinned]) { check_unpaired(lot) }
+}
