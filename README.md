@@ -66,6 +66,8 @@ Fair comparisons that they would add
 
 A *fair pair* differs in exactly one of its full settings. A setting is *tangled* if it varies but has no fair pair. Once you've run a suggested wafer, add its line to the file.
 
+A setting with a fair pair may still have values that are in none, as when 450 °C and 600 W were only ever run together. "Values with no fair comparison" then lists each of those with its wafers. No wafers are suggested for them, and they don't change the exit code.
+
 | Exit code | Meaning |
 |-|-|
 | 0 | Every wafer was compared |
@@ -111,10 +113,11 @@ The proofs begin once the file has been read and `getsubopt` has split its overr
 - Two values count as the same exactly when they're the same word or the same number.
 - Converting a reading by its unit's size and zero rounds nothing, so two readings count as the same exactly when they convert to the same number. The table of sizes and zeros, refusing a unit of the wrong kind, and matching a value to a choice are only tested.
 
-**Comparisons (1, 5)**
+**Comparisons (1, 5, 8)**
 - Wafers are grouped as repeats exactly when their full settings are the same.
 - Two wafers are set against each other exactly when they differ in just the setting that's named.
 - A setting is tangled exactly when it varies and has no fair pair, and each tangled setting is in just one group. A group has exactly the settings that always changed together, and names exactly the others that they never changed without.
+- A value is listed as having no fair comparison exactly when a compared wafer has it, and its setting has fair pairs but none with that value. It's listed with exactly the compared wafers that have it, in file order. So each value of a setting that varies is in a fair comparison, or is listed, or its setting is tangled. The order of the lines is only tested.
 
 **Suggestions (6, 7)**
 - A suggested wafer's recipe, with the overrides that are chosen for it, gives every setting a value that's between the two ends of its limits, or is one of its choices. Reading the limits, and writing the wafer's line, are only tested.
@@ -129,7 +132,7 @@ The program stops if the C code names a key that doesn't exist, or if a wafer or
 - Reading the file, its numbers and its limits, and the C code. Splitting overrides, reading limits and following chains of recipes from the file's text are each compared with a plain model on generated input, and so is finding the wafers among comments and line endings.
 - That choices with different digits are told apart or refused, that equal quantities are the same choice, and that a choice is printed as it's listed.
 - The table of units. Every spelling of every unit is in a test, as is that a written amount reads back the same.
-- Printing. The printed pairs, repeats, tangles and warnings, and which wafers are left out, are compared with a plain model's on generated files. So are the tangles for every way that three wafers can differ in four settings.
+- Printing. The printed pairs, repeats, tangles, values with no fair comparison and warnings, and which wafers are left out, are compared with a plain model's on generated files. So are the tangles and those values for every way that three wafers can differ in four settings.
 - That a suggested wafer's printed line reads back as that wafer. The lines are pasted back into generated files that have units, inherited recipes and values outside the limits, and into files with odd names, units and choices.
 - That the suggestions take at most one wafer for each tangled setting, if the recorded wafers are within the limits. They aren't always the fewest possible.
 

@@ -133,8 +133,11 @@ test "adding the suggested lines to the file leaves nothing tangled" (levels: he
   expect run_on(lot) == 0
   suggested =
     Stdout.out.utf8_lossy().lines().filter(line => line.starts_with("  wafer S")).join("\n")
+  Stdout.out.clear()
   expect run_on("{lot}{suggested}") == 0
-  expect Stdout.out.ends_with("Tangled settings\n  None.\n")
+  report = Stdout.out.utf8_lossy()
+  (others, _) = report.cut_text("\nValues with no fair comparison\n")
+  expect others.ends_with("Tangled settings\n  None.\n")
 }
 
 // An override, with the setting and the level that it stands for. Unreadable ones have no level.

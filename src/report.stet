@@ -7,6 +7,7 @@ import ./equipment { Setting }
 import ./expansion { Experiment, LeftOut, Wafer }
 import ./findings { Findings, Runs }
 import ./tangles { Tangle }
+import ./unpaired
 
 fn wafer_names(wafers: [Wafer]) -> Text { wafers.map(wafer => copy wafer.name).join(", ") }
 
@@ -104,6 +105,19 @@ fn tangle_line(settings: [Setting], tangle: Tangle) -> Text {
   }
 }
 
+fn unpaired_values(experiment: Experiment, runs: Runs) -> List<Text> {
+  proved require runs.group(experiment.wafers), runs.pair_fairly(experiment.wafers)
+
+  var rows = List<List<Text>>()
+  for at, setting in experiment.settings {
+    for value, names in unpaired.find(experiment.wafers, runs, at) {
+      rows.push([setting.name, setting.write(value), names.join(", ")])
+    }
+  }
+
+  aligned(rows)
+}
+
 // Writes the wafer as a line that can be added to the laboratory's file.
 fn wafer_line(settings: [Setting], proposal: Proposal) -> Text {
   var overrides = List<Text>()
@@ -143,5 +157,6 @@ pub fn write(experiment: Experiment) -> Text {
     + section("Repeats, with the same full settings", repeats(runs))
     + section("Fair comparisons", or_none(fair_comparisons(experiment.settings, runs, runs.pairs)))
     + section("Tangled settings", or_none(tangle_lines))
+    + section("Values with no fair comparison", unpaired_values(experiment, runs))
     + advice
 }

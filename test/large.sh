@@ -26,4 +26,8 @@ grep '^  wafer S' out > suggested
 test "$(wc -l < suggested)" = 2
 
 cat lot suggested | "$PROGRAM" > out
-test "$(tail -n 2 out | tr -d '\n')" = 'Tangled settings  None.'
+sed -n '/^Tangled settings$/,$p' out > ending
+test "$(head -n 4 ending | tr -d '\n')" = 'Tangled settings  None.Values with no fair comparison'
+
+# Of the 1,000 values that each of p1, p2 and p3 has, two are now in a fair pair.
+test "$(wc -l < ending)" = $((4 + 3 * 998))
