@@ -366,3 +366,39 @@ test "values that were only ever run together are named" {
 
     """
 }
+
+test "a comment doesn't swallow overrides unnoticed" {
+  lot = """
+    setting target: Ti | Al
+    recipe r: target=Al, time=60s
+    recipe q = r: target=Ti # 2 , time = 30s
+    wafer W1 = r # was time=30s
+    wafer W2 = r: target=Ti # 2, time=30s
+    wafer W3 = r: target=Ti # 2nd run, n=1.46, time is short
+    wafer W4 = q
+    # wafer W5 = r: target=Ti, time=30s
+    setting time: 1 .. 900 s # as a rule, time=60s
+    """
+  expect run_on(lot) == 1
+  expect Stdout.out == """
+    2 wafers compared, 2 left out
+
+    Left out
+      recipe q (line 3): its comment looks like more overrides
+      wafer W2 (line 5): its comment looks like more overrides
+      wafer W4 (line 7): its base recipe q is left out
+
+    Full settings
+      wafer  recipe  target
+      W1     r       Al
+      W3     r       Ti
+      On every wafer: time=60 s
+
+    Fair comparisons
+      target  Al vs Ti  W1 vs W3
+
+    Tangled settings
+      None.
+
+    """
+}
