@@ -145,3 +145,69 @@ test "every way in which four recipes can inherit agrees with it" {
     check_chains(recipes, wafers)
   }
 }
+
+// What comments are made of. `meaning` has n for a setting's name, and x for any other word.
+table Piece   | text: Str    | meaning: Str {
+  space       | " "          | ""
+  comma       | ","          | ","
+  wide_comma  | "，\u{3000}" | ","
+  equals      | "="          | "="
+  wide_equals | "\t＝"       | "="
+  name        | "gas"        | "n"
+  later_name  | "온도"       | "n"
+  other_case  | "Gas"        | "x"
+  second_hash | " # "        | "x"
+  nul         | "\0"         | "x"
+}
+
+fn check_comment(pieces: [Piece]) {
+  comment = pieces.map(piece => copy piece.text).join("")
+  experiment = expand(Notebook.parse("""
+    setting gas: Ar | N2 # {comment}
+    # {comment}
+    recipe plain: gas=Ar, 온도=350C
+    recipe noted = plain: gas=N2 # {comment}
+    wafer W1 = plain
+    wafer W2 = plain # {comment}
+    wafer W3 = plain: gas=N2 # {comment}
+    wafer W4 = noted
+    setting 온도: 200 .. 450 C
+    """))
+
+  left_out = experiment.recipes_left_out.values() + experiment.wafers_left_out
+  reasons = left_out.map(left => "{left.entry.name}: {left.reason.message()}")
+  if pieces.map(piece => copy piece.meaning).join("").contains(",n=") {
+    expect reasons == [
+      "noted: its comment looks like more overrides",
+      "W2: its comment looks like more overrides",
+      "W3: its comment looks like more overrides",
+      "W4: its base recipe noted is left out",
+    ]
+  } else {
+    expect reasons == []
+  }
+}
+
+test "a comment is refused just if it could hide an override" (pieces: List<Piece>) {
+  check_comment(pieces)
+}
+
+test "a comment is refused just if it could hide one, for every four pieces" {
+  for number in 0..10_000 {
+    check_comment([1, 10, 100, 1000].map(place => Piece.all[number / place % 10]))
+  }
+}
+
+test "a comment is refused as the last override would be" {
+  expect expanded("""
+    recipe partial: temp=350C
+    wafer W1 = partial: tmep=400C # 2, gas=Ar
+    wafer W2 = missing # 2, gas=Ar
+    wafer W3 = partial # 2, gas=Ar
+    """)
+    == [
+      `W1: unknown key in "tmep=400C"`,
+      `W2: there's no recipe named "missing"`,
+      "W3: its comment looks like more overrides",
+    ]
+}
