@@ -11,7 +11,6 @@ SPEC.md is a short brief. These are the choices made where it's silent, which th
 - **May a choice leave out its unit?** Here it isn't given one, as a range's lower end is. So `30 | 60 | 90 s` are words, and a wafer with `time=30s` is left out.
 - **Is a choice such as `2.10` a number or a label?** Here it's a number. So with `2.9 | 2.10`, a wafer's `2.1` reads as `2.10`, with no warning. Labels such as `v2.10` are safe. The alternative is a way to mark a setting's choices as labels.
 - **Does a range's lower end share the upper end's exponent?** Here it shares only the unit. So `1~5E15 /cm2` begins at 1 and not at 1E15, and a suggestion could give that dose.
-- **Is `#` between spaces always a comment?** Here it is. So `target=Ti # 2, time=30s` reads as `target=Ti`, with no warning, where `Ti #2` is a value. The alternative is to refuse a comment that looks like overrides.
 - **What do 도, C and F mean?** Here they convert as temperatures. A tilt whose limits are in 도 is compared and printed in 도, but a wafer that gives it in ° is left out, and so is the reverse. C and F are printed as °C and °F, even if they stood for coulombs or farads. The alternative is for each setting to state its kind.
 
 ## Rules that must always hold

@@ -78,6 +78,8 @@ A setting with a fair pair may still have values that are in none, as when 450 �
 ## The file
 It's UTF-8 text, and its lines may come in any order. Names are single words in any script, such as `온도`, and case matters. A comment is a line that begins with `#`, or follows a `#` that stands alone.
 
+On a wafer's or a recipe's line, a comment that has a comma, then a setting's name, then `=` counts as an unreadable override at the end of the list. So a wafer with `target=Ti # 2, time=30s` is left out. Other comments are ignored, so `target=Ti # 2` alone still reads as Ti, as does `target=Ti # 2, tiem=30s`. To keep the 2, write `Ti #2`.
+
 | Line | Meaning |
 |-|-|
 | `setting NAME: LOW .. HIGH UNIT` | A setting and its limits. `~` may stand for `..`, and each end may have its own unit |
@@ -106,7 +108,7 @@ A value needs a unit if its limits have one. These convert, and any other unit, 
 The proofs begin once the file has been read and `getsubopt` has split its overrides, and they end with the lists that the report prints. Handing one step's answer to the next is only tested. The proofs cover the runs that finish, and don't rule out a crash. The numbers are those of the rules in NOTES.md.
 
 **Full settings (3, 4)**
-- A wafer is compared exactly when it has a base recipe, its chain of recipes ends with none missing, every override on the way is readable with no key unknown or repeated in one list, every setting is set, and no other wafer has its name. Every other wafer is listed as left out. Whether the reason given is the right one is only tested.
+- A wafer is compared exactly when it has a base recipe, its chain of recipes ends with none missing, every override on the way is readable with no key unknown or repeated in one list, no comment on the way was found to look like overrides, every setting is set, and no other wafer has its name. Every other wafer is listed as left out. Finding those comments, and whether the reason given is the right one, are only tested.
 - Each setting of a compared wafer is its own override, or else that of the nearest recipe that has one, however long the chain is. Reading a value from its text is only tested.
 
 **Units (2)**
@@ -129,7 +131,7 @@ The proofs begin once the file has been read and `getsubopt` has split its overr
 The program stops if the C code names a key that doesn't exist, or if a wafer or a recipe doesn't have one place for each setting. Only a bug could cause either.
 
 ## What's only tested
-- Reading the file, its numbers and its limits, and the C code. Splitting overrides, reading limits and following chains of recipes from the file's text are each compared with a plain model on generated input, and so is finding the wafers among comments and line endings.
+- Reading the file, its numbers and its limits, and the C code. Splitting overrides, reading limits and following chains of recipes from the file's text are each compared with a plain model on generated input, and so are finding the wafers among comments and line endings, and finding the comments that look like overrides.
 - That choices with different digits are told apart or refused, that equal quantities are the same choice, and that a choice is printed as it's listed.
 - The table of units. Every spelling of every unit is in a test, as is that a written amount reads back the same.
 - Printing. The printed pairs, repeats, tangles, values with no fair comparison and warnings, and which wafers are left out, are compared with a plain model's on generated files. So are the tangles and those values for every way that three wafers can differ in four settings.

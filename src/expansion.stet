@@ -13,6 +13,7 @@ pub data Wafer { name: Text, recipe: Text, values: Row }
 
 pub type Reason =
   | bad_override(BadOverride)
+  | hidden_overrides
   | no_base
   | unknown_base(Text)
   | unusable_base(Text)
@@ -23,6 +24,7 @@ pub type Reason =
 pub fn Reason.message(self) -> Text {
   match self {
     :bad_override(problem) => problem.message()
+    :hidden_overrides => "its comment looks like more overrides"
     :no_base => "it has no base recipe"
     :unknown_base(name) => "there's no recipe named \"{name}\""
     :unusable_base(name) => "its base recipe {name} is left out"
@@ -71,9 +73,12 @@ fn Experiment.values_of(self, records: Records, record: Record) -> Partial {
   }
 
   inherited = @inherited_from(record.entry.base)
-  overrides.apply(records.settings, inherited, record.overrides) catch problem {
+  values = overrides.apply(records.settings, inherited, record.overrides) catch problem {
     fail Reason.bad_override(problem)
   }
+
+  if record.has_hidden_overrides { fail Reason.hidden_overrides }
+  values
 }
 
 // Expands a recipe or leaves it out, unless that's been done.

@@ -5,8 +5,8 @@ import unicode
 import ./equipment { BadLimits, Setting }
 import ./suboptions
 
-// A recipe or a wafer, written as `NAME = BASE: OVERRIDES`.
-pub data Entry { line: Int, name: Text, base: Text?, overrides: Text }
+// A recipe or a wafer, written as `NAME = BASE: OVERRIDES # COMMENT`.
+pub data Entry { line: Int, name: Text, base: Text?, overrides: Text, comment: Text = "" }
 
 pub data Notebook {
   settings: List<Setting> = [],
@@ -45,17 +45,20 @@ fn narrow(c: Char) -> Char {
   if c.is_space() { ' ' } else { c }
 }
 
-// Returns the line without its comment, and with one spelling for text that looks the same.
-fn normalize(line: Str) -> Text {
+// Returns the line's text and the comment that follows it, with one spelling for text that looks
+// the same.
+fn normalize(line: Str) -> (Text, Text) {
   var narrowed = ""
   for c in line.trim_prefix("\u{feff}").chars { narrowed.push_char(narrow(c)) }
 
   // Composing comes second, since a letter that was narrowed may compose with the accent after it.
   text = unicode.nfc(narrowed)
-  if text.trim().starts_with("#") { return "" }
+  if text.trim().starts_with("#") { return ("", "") }
 
   // The # has to stand alone, since wafers and targets often have names such as #2.
-  "{text} ".cut_text(" # ").0.words().list().join(" ")
+  padded = "{text} "
+  (before, comment) = padded.cut_text(" # ")
+  (before.words().list().join(" "), (comment else "").trim())
 }
 
 fn is_name_char(c: Char) -> Bool {
@@ -70,16 +73,22 @@ fn read_name(text: Str) -> Text {
   name
 }
 
-fn read_entry(line: Int, header: Str, overrides: Str) -> Entry {
+fn read_entry(line: Int, header: Str, overrides: Str, comment: Str) -> Entry {
   (name, base) = header.cut('=')
-  Entry { line, name: read_name(name), base: base.map(text => copy text.trim()), overrides }
+  Entry {
+    line,
+    name: read_name(name),
+    base: base.map(text => copy text.trim()),
+    overrides,
+    comment,
+  }
 }
 
 // A suggested wafer may be given any value that the limits state, and its printed line is read as
 // part of the file. So the value has to come through printing and reading unchanged.
 fn is_writable(value: Str) -> Bool {
   override = "key={value}"
-  not value.has(',') and normalize(printf.replace_control_chars(override)) == override
+  not value.has(',') and normalize(printf.replace_control_chars(override)).0 == override
 }
 
 fn Notebook.add_setting(edit self, header: Str, limits: Str) {
@@ -97,16 +106,17 @@ fn Notebook.add_setting(edit self, header: Str, limits: Str) {
   @settings.push(setting)
 }
 
-fn Notebook.add_line(edit self, line: Int, text: Str) {
+fn Notebook.add_line(edit self, line: Int, written: Str) {
+  (text, comment) = normalize(written)
   (keyword, rest) = text.cut(' ')
   (header, after_colon) = (rest else "").cut(':')
   body = (after_colon else "").trim()
   match keyword {
     "" => {}
     "setting" => @add_setting(header, body)
-    "wafer" => @wafers.push(read_entry(line, header, body))
+    "wafer" => @wafers.push(read_entry(line, header, body, comment))
     "recipe" => {
-      recipe = read_entry(line, header, body)
+      recipe = read_entry(line, header, body, comment)
       if @recipes.has(recipe.name) { fail Mistake.defined_twice(recipe.name) }
       @recipes[copy recipe.name] = recipe
     }
@@ -124,7 +134,7 @@ pub fn Notebook.parse(input: [u8]) -> Notebook {
   var notebook = Notebook {}
   for at, text in unicode.split_where(contents, ends_line) {
     line = at + 1
-    notebook.add_line(line, normalize(text)) catch mistake { fail BadLine { line, mistake } }
+    notebook.add_line(line, text) catch mistake { fail BadLine { line, mistake } }
   }
 
   notebook

@@ -89,7 +89,8 @@ test "every wafer that an editor shows is read, with its line" (lines: List<(Lin
 
     input.extend(ending.text)
     if kind is :wafer | :wafer_and_comment {
-      expected.push(Entry { line: at + 1, name: "W{at}", base: "a", overrides: "x=1" })
+      comment = if kind == :wafer { "" } else { "note" }
+      expected.push(Entry { line: at + 1, name: "W{at}", base: "a", overrides: "x=1", comment })
     }
   }
 

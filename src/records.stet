@@ -5,7 +5,7 @@ import ./notebook { Entry, Notebook }
 import ./overrides
 import ./suboptions { Suboption }
 
-pub data Record { entry: Entry, overrides: List<Suboption> }
+pub data Record { entry: Entry, overrides: List<Suboption>, has_hidden_overrides: Bool }
 pub data Records { settings: List<Setting>, recipes: Map<Text, Record>, wafers: List<Record> }
 
 pub fn Records.new(notebook: Notebook) -> Records {
@@ -22,15 +22,27 @@ pub fn Records.new(notebook: Notebook) -> Records {
   Records { settings: notebook.settings, recipes, wafers }
 }
 
+// The # in "target=Ti # 2, time=30s" may have been meant as part of a value. A comment looks like
+// the rest of such a list if it has a comma, then a key, then an equals sign.
+fn looks_like_overrides(comment: Str, keys: [Text]) -> Bool {
+  (_, some(rest)) = comment.cut(',') else return false
+  rest.split(',').any(item => item.cut('=') is (key, some(_)) and keys.has(key.trim()))
+}
+
 fn record_of(entry: Entry, keys: [Text]) -> Record {
-  Record { entry, overrides: suboptions.split(entry.overrides, keys) }
+  Record {
+    entry,
+    overrides: suboptions.split(entry.overrides, keys),
+    has_hidden_overrides: looks_like_overrides(entry.comment, keys),
+  }
 }
 
 // The record's chain of recipes ends within `links` of them, none is missing, and every override
-// on the way can be read.
+// on the way can be read, with none hidden in a comment.
 pub spec fn Records.is_sound(self, record: Record, links: Int) -> Bool {
   decreases links
 
+  if record.has_hidden_overrides { return false }
   if not overrides.are_valid(@settings, record.overrides) { return false }
   base = record.entry.base else return true
   links > 0 and @recipes.get(base) is some(recipe) and @is_sound(recipe, links - 1)
