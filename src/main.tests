@@ -402,3 +402,37 @@ test "a comment doesn't swallow overrides unnoticed" {
 
     """
 }
+
+test "an unlisted mask 2.1 isn't taken for the listed 2.10" {
+  lot = """
+    setting mask: 2.9 | 2.10
+    setting power: 100 W | 200 W
+    recipe r: mask=2.10, power=100W
+    wafer W1 = r
+    wafer W2 = r: mask=2.1, power=200W
+    wafer W3 = r: mask=2.2, power=100.0W
+    """
+  expect run_on(lot) == 1
+  expect Stdout.out == """
+    2 wafers compared, 1 left out
+
+    Left out
+      wafer W2 (line 5): "mask=2.1" isn't one of the choices (the limits are 2.9 | 2.10)
+
+    Outside the limits, but still compared
+      W3: mask is 2.2 (the limits are 2.9 | 2.10)
+
+    Full settings
+      wafer  recipe  mask
+      W1     r       2.10
+      W3     r       2.2
+      On every wafer: power=100 W
+
+    Fair comparisons
+      mask  2.10 vs 2.2  W1 vs W3
+
+    Tangled settings
+      None.
+
+    """
+}
