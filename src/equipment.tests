@@ -138,3 +138,37 @@ test "a range can have any two numbers as its ends, however they're written" {
     }
   }
 }
+
+test "a number with no unit is a choice only if it's written as that choice is" {
+  others = each("", " | off", " | 9B", " | 9")
+  for listed in numerals() {
+    setting = Setting.parse("x", "{listed}{others}")
+    for written in numerals() {
+      is_equal = written.to_float() == listed.to_float()
+      if written == listed {
+        expect setting.allows(setting.read(written))
+      } else if is_equal or others == " | 9B" {
+        expect setting.read(written) fails :not_a_choice
+      } else {
+        expect not setting.allows(setting.read(written))
+      }
+    }
+  }
+}
+
+test "a number with a unit is a choice however it's written" {
+  (unit, others) = (each("A", " W", " rpm"), each("", " | off", " | 9B"))
+  for listed in numerals() {
+    setting = Setting.parse("x", "{listed}{unit}{others}")
+    for written in numerals().filter(written => written.to_float() == listed.to_float()) {
+      expect setting.write(setting.read("{written}{unit}")) == "{listed}{unit}"
+    }
+  }
+}
+
+test "a typeset minus doesn't make another label" {
+  for (listed, written) in [("−1", "-1"), ("-1", "−1")] {
+    setting = Setting.parse("x", "{listed} | 0 | 1")
+    expect setting.write(setting.read(written)) == listed
+  }
+}
