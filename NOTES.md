@@ -9,7 +9,6 @@ SPEC.md is a short brief. These are the choices made where it's silent, which th
 - **Is a recorded value outside the limits unreadable?** Here it isn't, since the wafer may really have been run that way. The wafer is compared, with a warning.
 - **May a value leave out its unit?** Here it may not. `pressure=20` is unreadable, since a wrong guess would make a false fair pair.
 - **May a choice leave out its unit?** Here it isn't given one, as a range's lower end is. So `30 | 60 | 90 s` are words, and a wafer with `time=30s` is left out.
-- **Is a choice such as `2.10` a number or a label?** Here it's a number. So with `2.9 | 2.10`, a wafer's `2.1` reads as `2.10`, with no warning. Labels such as `v2.10` are safe. The alternative is a way to mark a setting's choices as labels.
 - **Does a range's lower end share the upper end's exponent?** Here it shares only the unit. So `1~5E15 /cm2` begins at 1 and not at 1E15, and a suggestion could give that dose.
 - **What do 도, C and F mean?** Here they convert as temperatures. A tilt whose limits are in 도 is compared and printed in 도, but a wafer that gives it in ° is left out, and so is the reverse. C and F are printed as °C and °F, even if they stood for coulombs or farads. The alternative is for each setting to state its kind.
 
@@ -31,7 +30,7 @@ SPEC.md is a short brief. These are the choices made where it's silent, which th
 - A choice or a unit that a suggested wafer's line couldn't carry stops the run too, such as one with a control character, or a choice that ends in a lone `#`. A name can't be just `#`.
 - A key that's given twice in one list is refused, even with the same value. A stray comma is ignored, and so are spaces around a comma or an equals sign, even in a choice such as `O2 = 5%`.
 - A word that isn't one of a setting's choices is unreadable. A quantity that isn't one of them is only outside the limits.
-- Choices that begin with numbers are quantities if their units convert to each other, and otherwise words, as in `1A | 1B` or `0 | 100 W`. Either way, an equal quantity in any unit is that choice.
+- Choices that begin with numbers are quantities if their units convert to each other, and otherwise words, as in `1A | 1B` or `0 | 100 W`. Either way, a choice that has a unit matches an equal quantity in any unit.
 - Two choices that are the same number in the same unit but are written differently, as in `2.1 | 2.10`, stop the run.
 - A temperature is a point on its scale and never a difference, so 5 K isn't 5 °C.
 - A number's exponent is at most 999 either way, since it's expanded exactly. Numbers have no thousands separators. In a quantity, a typeset minus or a dash reads as `-`.

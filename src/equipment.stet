@@ -44,7 +44,7 @@ pub fn Setting.parse(name: Str, limits: Str) -> Setting {
 fn parse_range(name: Str, low_text: Str, high_text: Str) -> Setting {
   low = Quantity.parse(low_text) else fail BadLimits.not_numbers
   high = Quantity.parse(high_text) else fail BadLimits.not_numbers
-  shares_unit = low.unit.dimension == :plain_number
+  shares_unit = low.is_bare()
   if not shares_unit and low.unit.dimension != high.unit.dimension { fail BadLimits.mixed_units }
 
   lowest = if shares_unit { high.unit.amount_of(low.amount) } else { low.amount }
@@ -94,13 +94,16 @@ pub fn Setting.read(self, text: Str) -> Value {
   parsed = Quantity.parse(text)
   if @limits is :one_of(choices)
       and choices.first_where(listed => listed.matches(text, parsed)) is some(choice) {
+    // A bare number may be a label, and mask 2.1 isn't mask 2.10.
+    is_respelled = units.with_plain_minus(text) != units.with_plain_minus(choice.text)
+    if parsed is some(number) and number.is_bare() and is_respelled { fail BadValue.not_a_choice }
     return choice.value
   }
 
   unit = @unit else fail BadValue.not_a_choice
   quantity = parsed else fail BadValue.not_a_number
   if quantity.unit.dimension == unit.dimension { return :amount(quantity.amount) }
-  if quantity.unit.dimension == :plain_number { fail BadValue.no_unit }
+  if quantity.is_bare() { fail BadValue.no_unit }
   fail BadValue.wrong_unit
 }
 

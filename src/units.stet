@@ -101,7 +101,7 @@ const known_units: List<Unit> = [
 ]
 
 // Text that's pasted from a data sheet or a word processor may have a dash for its minus.
-fn with_plain_minus(text: Str) -> Text {
+pub fn with_plain_minus(text: Str) -> Text {
   unicode.split_where(text, c => c is '\u{2212}' | '\u{2010}'..='\u{2015}').join("-")
 }
 
@@ -119,6 +119,8 @@ fn Unit.named(written: Str) -> Unit? {
 }
 
 pub data Quantity { amount: Ratio, unit: Unit }
+
+pub fn Quantity.is_bare(self) -> Bool { @unit.dimension == :plain_number }
 
 pub fn Quantity.is_same_as(self, other: Quantity) -> Bool {
   @unit.dimension == other.unit.dimension and @amount == other.amount
