@@ -132,7 +132,10 @@ test "a range can have any two numbers as its ends, however they're written" {
   (separator, unit) = (each(" .. ", " ~ ", "~"), each("", " W"))
   for at, low in in_order {
     for high in in_order[at..] {
-      setting = Setting.parse("x", "{low}{separator}{high}{unit}")
+      // The ends that need this exponent are refused without it, as a test below checks.
+      needs_exponent = high is ".3e1" | "4E0" and low is not "-2e1" | "0" | ".3e1" | "4E0"
+      exponent = if needs_exponent { "e0" } else { "" }
+      setting = Setting.parse("x", "{low}{exponent}{separator}{high}{unit}")
       ends = [low, high].map(end => setting.write(setting.read("{end}{unit}")))
       expect setting.stated_texts() == ends
     }
@@ -170,5 +173,33 @@ test "a typeset minus doesn't make another label" {
   for (listed, written) in [("−1", "-1"), ("-1", "−1")] {
     setting = Setting.parse("x", "{listed} | 0 | 1")
     expect setting.write(setting.read(written)) == listed
+  }
+}
+
+fn complaint_about(limits: Str) -> Text? {
+  _ = Setting.parse("x", limits) catch reason { return reason.message }
+  none
+}
+
+fn float_of(text: Str) -> F64 {
+  text.replace("−", "-").to_float() else panic("that's a number")
+}
+
+test "a range is refused just if its lower end might share the upper end's exponent" {
+  (separator, unit) = (each(" .. ", "~"), each("", " /cm2", "eV", " C", "Ea"))
+  digits = each("1", "-1", "0.5", "9", "0", "-0.0")
+  exponents = ["", "E15", "e+3", "e0", "E-6", "E−6"]
+  for (own_exponent, own_unit) in exponents.flat_map(own => [(own, ""), (own, unit)]) {
+    for exponent in exponents {
+      (low, high) = ("{digits}{own_exponent}", "5{exponent}")
+      complaint = complaint_about("{low}{own_unit}{separator}{high}{unit}")
+      if exponent != "" and own_exponent == "" and own_unit == "" and float_of(low) != 0.0 {
+        expect complaint is some(message) and message.contains("own exponent or unit")
+      } else if float_of(low) > float_of(high) {
+        expect complaint == BadLimits.backward.message
+      } else {
+        expect complaint is none
+      }
+    }
   }
 }
