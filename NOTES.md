@@ -9,7 +9,6 @@ SPEC.md is a short brief. These are the choices made where it's silent, which th
 - **Is a recorded value outside the limits unreadable?** Here it isn't, since the wafer may really have been run that way. The wafer is compared, with a warning.
 - **May a value leave out its unit?** Here it may not. `pressure=20` is unreadable, since a wrong guess would make a false fair pair.
 - **May a choice leave out its unit?** Here it isn't given one, as a range's lower end is. So `30 | 60 | 90 s` are words, and a wafer with `time=30s` is left out.
-- **Does a range's lower end share the upper end's exponent?** Here it shares only the unit. So `1~5E15 /cm2` begins at 1 and not at 1E15, and a suggestion could give that dose.
 - **What do 도, C and F mean?** Here they convert as temperatures. A tilt whose limits are in 도 is compared and printed in 도, but a wafer that gives it in ° is left out, and so is the reverse. C and F are printed as °C and °F, even if they stood for coulombs or farads. The alternative is for each setting to state its kind.
 
 ## Rules that must always hold

@@ -88,6 +88,8 @@ On a wafer's or a recipe's line, a comment that has a comma, then a setting's na
 | `recipe NAME = BASE: KEY=VALUE, …` | A recipe that inherits from another |
 | `wafer NAME = RECIPE: KEY=VALUE, …` | A wafer, whose overrides are optional |
 
+A range's ends share a unit but never an exponent. If the upper end has an exponent, the lower end needs its own exponent or unit, unless it's zero. So `1~5E15 /cm2` stops the run, while `1E15~5E15 /cm2` and `0~5E15 /cm2` are read, and `1 /cm2 ~ 5E15 /cm2` really begins at 1.
+
 A number with no unit may be a label, so it has to be written as its choice is. With `2.9 | 2.10`, `mask=2.1` is unreadable. A number that equals no choice is only outside the limits, and is compared as a number, so an unlisted 2.2 and 2.20 count as the same. Quantities with units match by amount.
 
 A value needs a unit if its limits have one. These convert, and any other unit, such as rpm or %, matches only itself. Forms such as ℃, ㎛ and cm² work too.

@@ -19,6 +19,7 @@ pub table BadLimits | message: Str {
   no_limits         | "expected a range such as 200 .. 450 C, or choices such as Ar | N2"
   not_numbers       | "each end of a range has to be a number"
   mixed_units       | "the limits have units that don't convert to each other"
+  shared_exponent   | "the upper end has an exponent, so give the lower end its own exponent or unit, as in 1E15~5E15"
   backward          | "the lower limit is above the upper one"
   same_number       | "two choices are the same number, so list it once, or begin labels with a letter, as in v2.1 | v2.10"
 }
@@ -46,6 +47,10 @@ fn parse_range(name: Str, low_text: Str, high_text: Str) -> Setting {
   high = Quantity.parse(high_text) else fail BadLimits.not_numbers
   shares_unit = low.is_bare()
   if not shares_unit and low.unit.dimension != high.unit.dimension { fail BadLimits.mixed_units }
+
+  // 1~5E15 may begin at 1 or at 1E15. Zero is the same either way.
+  lacks_exponent = units.has_exponent(high_text) and not units.has_exponent(low_text)
+  if lacks_exponent and shares_unit and low.amount != Ratio(0) { fail BadLimits.shared_exponent }
 
   lowest = if shares_unit { high.unit.amount_of(low.amount) } else { low.amount }
   if not lowest.is_at_most(high.amount) { fail BadLimits.backward }

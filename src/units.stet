@@ -138,6 +138,11 @@ fn number_size(text: Str) -> Size {
   if digits_end > digits_start { digits_end } else { mantissa_end }
 }
 
+pub fn has_exponent(quantity: Str) -> Bool {
+  text = with_plain_minus(quantity)
+  text[..number_size(text)].lower_ascii().has('e')
+}
+
 // Reads a number and its unit, such as "20mTorr" or "350 ℃".
 pub fn Quantity.parse(written: Str) -> Quantity? {
   text = with_plain_minus(written)
