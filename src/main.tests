@@ -471,3 +471,38 @@ test "a lower end that's zero, or has its own exponent or unit, is plain enough"
 
     """
 }
+
+test "choices share the last one's unit" {
+  lot = """
+    setting time: 30 | 60 | 90 s
+    setting bias: off | 50 | 100 W
+    setting chamber: 1 | 2 | 2A
+    recipe r: time=90s, bias=0.05kW, chamber=2
+    wafer W1 = r
+    wafer W2 = r: time=30s
+    wafer W3 = r: time=0.5min, chamber=2A
+    wafer W4 = r: time=60
+    """
+  expect run_on(lot) == 1
+  expect Stdout.out == """
+    3 wafers compared, 1 left out
+
+    Left out
+      wafer W4 (line 8): "time=60" has no unit (the limits are 30 s | 60 s | 90 s)
+
+    Full settings
+      wafer  recipe  time  chamber
+      W1     r       90 s  2
+      W2     r       30 s  2
+      W3     r       30 s  2A
+      On every wafer: bias=50 W
+
+    Fair comparisons
+      time     90 s vs 30 s  W1 vs W2
+      chamber  2 vs 2A       W2 vs W3
+
+    Tangled settings
+      None.
+
+    """
+}
