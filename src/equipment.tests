@@ -203,3 +203,40 @@ test "a range is refused just if its lower end might share the upper end's expon
     }
   }
 }
+
+// A choice, and its unit with any space before that. A bare number's unit is empty.
+table Listed | text: Str   | unit: Str? {
+  zero       | "0"         | ""
+  thirty     | "30"        | ""
+  negative   | "−1.50e1"   | ""
+  word       | "off"       | none
+  two_words  | "low power" | none
+  label      | "2A"        | "A"
+  unspaced   | "60s"       | "s"
+  seconds    | "30 sec"    | " sec"
+  minutes    | "0.5 분"    | " 분"
+  celsius    | "400 ℃"     | " ℃"
+  energy     | "5 eV"      | " eV"
+  unlisted   | "3e3 rpm"   | " rpm"
+}
+
+test "choices read as if each bare number had the unit that only the last one has" {
+  (first, last) = (each(Listed.all), each(Listed.all))
+  for middle in Listed.all {
+    is_only_unit = [first, middle].all(choice => choice.unit is none | some(""))
+    shared = if is_only_unit and last.unit is some(unit) and unit.starts_with(" ") {
+      unit
+    } else {
+      ""
+    }
+
+    meant = [first, middle, last].map(
+      choice => "{choice.text}{if choice.unit == "" { shared } else { "" }}"
+    )
+
+    setting = Setting.parse("x", "{first.text} | {middle.text} | {last.text}")
+    expect setting == Setting.parse("x", meant.join(" | "))
+    expect setting.stated_texts().all(text => meant.has(text))
+    for text in meant { expect setting.allows(setting.read(text)) }
+  }
+}
