@@ -8,7 +8,6 @@ SPEC.md is a short brief. These are the choices made where it's silent, which th
 - **Does rule 7 cover settings that the suggestions themselves tangle?** Here it covers those that the report calls tangled. If a setting was outside the limits on every wafer and never varied, the suggestions move it inside, perhaps along with another. The next report may then call it tangled, and suggest more wafers. The alternative is to suggest those in the first report.
 - **Is a recorded value outside the limits unreadable?** Here it isn't, since the wafer may really have been run that way. The wafer is compared, with a warning.
 - **May a value leave out its unit?** Here it may not. `pressure=20` is unreadable, since a wrong guess would make a false fair pair.
-- **May a choice leave out its unit?** Here it isn't given one, as a range's lower end is. So `30 | 60 | 90 s` are words, and a wafer with `time=30s` is left out.
 - **What do 도, C and F mean?** Here they convert as temperatures. A tilt whose limits are in 도 is compared and printed in 도, but a wafer that gives it in ° is left out, and so is the reverse. C and F are printed as °C and °F, even if they stood for coulombs or farads. The alternative is for each setting to state its kind.
 
 ## Rules that must always hold
@@ -29,11 +28,11 @@ SPEC.md is a short brief. These are the choices made where it's silent, which th
 - A choice or a unit that a suggested wafer's line couldn't carry stops the run too, such as one with a control character, or a choice that ends in a lone `#`. A name can't be just `#`.
 - A key that's given twice in one list is refused, even with the same value. A stray comma is ignored, and so are spaces around a comma or an equals sign, even in a choice such as `O2 = 5%`.
 - A word that isn't one of a setting's choices is unreadable. A quantity that isn't one of them is only outside the limits.
-- Choices that begin with numbers are quantities if their units convert to each other, and otherwise words, as in `1A | 1B` or `0 | 100 W`. Either way, a choice that has a unit matches an equal quantity in any unit.
+- Choices that begin with numbers are quantities if their units convert to each other, and otherwise words, as in `1A | 1B` or `0 | 100 W | 200 W`. Either way, a choice that has a unit matches an equal quantity in any unit.
 - Two choices that are the same number in the same unit but are written differently, as in `2.1 | 2.10`, stop the run.
 - A temperature is a point on its scale and never a difference, so 5 K isn't 5 °C.
 - A number's exponent is at most 999 either way, since it's expanded exactly. Numbers have no thousands separators. In a quantity, a typeset minus or a dash reads as `-`.
-- A choice is printed just as the limits list it. Any other value is printed in the unit of its limits, unless its digits would never end there. Then it's printed in a unit in which they do.
+- A choice is printed just as the limits list it, with any unit that it shares. Any other value is printed in the unit of its limits, unless its digits would never end there. Then it's printed in a unit in which they do.
 - A line ends at LF, CR LF, CR or any other of Unicode's line breaks, such as a word processor's, and so does a comment.
 - Full-width letters, digits and punctuation read as ASCII, and decomposed Hangul reads as composed.
 - Bytes that aren't UTF-8 are ignored in a comment, make an override or a base's name unreadable, and stop the run anywhere else.

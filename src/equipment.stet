@@ -63,10 +63,24 @@ fn Choice.matches(self, text: Str, quantity: Quantity?) -> Bool {
   @text == text or (@quantity is some(own) and quantity is some(other) and own.is_same_as(other))
 }
 
+// Turns 30 | 60 | 90 s into 30 s | 60 s | 90 s. Only the last choice may have a unit, and it has to
+// follow a space, since the A of 1 | 2 | 2A is part of a label.
+fn with_shared_unit(take choices: List<Text>) -> List<Text> {
+  last = choices.last() else return choices
+  (_, some(unit)) = last.cut(' ') else return choices
+  with_units = choices.filter(text => Quantity.parse(text)?.is_bare() == false)
+  if with_units != [last] { return choices }
+  choices.map(text => if Quantity.parse(text)?.is_bare() == true {
+    "{text} {unit}"
+  } else {
+    copy text
+  })
+}
+
 // Choices such as 1A | 1B | 1C begin with numbers, but they're labels. They're only amounts if
 // their units convert to each other.
 fn parse_choices(name: Str, limits: Str) -> Setting {
-  written = limits.split('|').map(text => text.trim())
+  written = with_shared_unit(limits.split('|').map(text => copy text.trim()))
   if written.any(text => text.is_empty() or text.has(',')) { fail BadLimits.no_limits }
 
   quantities = written.filter_map(text => Quantity.parse(text))

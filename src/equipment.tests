@@ -8,7 +8,8 @@ test limits_of {
   "Ar | N2 | Ar"                        => "Ar | N2"
   "1A|1B|1C"                            => "1A | 1B | 1C"
   "1 W | 2 V"                           => "1 W | 2 V"
-  "1 | 2 W"                             => "1 | 2 W"
+  "1 | 2 W"                             => "1 W | 2 W"
+  "30 | 60 s | 1 min"                   => "30 | 60 s"
   "1e3rpm|2000 rpm"                     => "1e3rpm | 2000 rpm"
   "off | 400 kHz | 13.56 MHz | 0.4 MHz" => "off | 400 kHz | 13.56 MHz"
 }
@@ -105,8 +106,10 @@ test "a choice is printed just as the limits list it" {
     choice = "{numeral}{suffix}"
     for limits in [choice, "{choice} | {others}", "{others} | {choice}"] {
       setting = Setting.parse("x", limits)
-      expect setting.write(setting.read(choice)) == choice
-      expect setting.limits_text() == limits
+      takes_unit = limits == "{numeral} | 99 K"
+      listed = if takes_unit { "{numeral} K" } else { choice }
+      expect setting.write(setting.read(listed)) == listed
+      expect setting.limits_text() == if takes_unit { "{listed} | 99 K" } else { limits }
     }
   }
 }
