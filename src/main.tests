@@ -506,3 +506,92 @@ test "choices share the last one's unit" {
 
     """
 }
+
+test "the report names the settings that its suggestions would tangle" {
+  lot = """
+    setting temp: 200 .. 450 C
+    setting power: 0 .. 600 W
+    setting pressure: 100 .. 5000 mTorr
+    setting time: 1 .. 900 s
+    recipe r: temp=350C, power=300W, pressure=6Torr, time=20min
+    wafer W1 = r
+    wafer W2 = r: temp=400C, power=400W
+    """
+  expect run_on(lot) == 0
+  expect Stdout.out == """
+    2 wafers compared, 0 left out
+
+    Outside the limits, but still compared
+      W1: pressure is 6000 mTorr (the limits are 100 mTorr .. 5000 mTorr)
+      W1: time is 1200 s (the limits are 1 s .. 900 s)
+      W2: pressure is 6000 mTorr (the limits are 100 mTorr .. 5000 mTorr)
+      W2: time is 1200 s (the limits are 1 s .. 900 s)
+
+    Full settings
+      wafer  recipe  temp    power
+      W1     r       350 °C  300 W
+      W2     r       400 °C  400 W
+      On every wafer: pressure=6000 mTorr, time=1200 s
+
+    Fair comparisons
+      None.
+
+    Tangled settings
+      temp and power always changed together.
+
+    Suggested wafers
+      wafer S1 = r: temp=400 °C, power=400 W, pressure=5000 mTorr, time=900 s
+      wafer S2 = r: power=400 W, pressure=5000 mTorr, time=900 s
+      wafer S3 = r: pressure=5000 mTorr, time=900 s
+
+    Fair comparisons that they would add
+      temp   400 °C vs 350 °C  S1 vs S2
+      power  400 W vs 300 W    S2 vs S3
+
+    Settings that the suggested wafers would tangle
+      pressure (the limits are 100 mTorr .. 5000 mTorr)
+      time (the limits are 1 s .. 900 s)
+
+    """
+}
+
+test "a setting that the suggestions move isn't named if it gets a fair pair" {
+  lot = """
+    setting temp: 200 .. 450 C
+    setting power: 0 .. 600 W
+    setting pressure: 100 .. 5000 mTorr
+    recipe r: temp=350C, power=300W, pressure=6Torr
+    wafer W1 = r
+    wafer W2 = r: temp=400C, power=400W
+    """
+  expect run_on(lot) == 0
+  expect Stdout.out == """
+    2 wafers compared, 0 left out
+
+    Outside the limits, but still compared
+      W1: pressure is 6000 mTorr (the limits are 100 mTorr .. 5000 mTorr)
+      W2: pressure is 6000 mTorr (the limits are 100 mTorr .. 5000 mTorr)
+
+    Full settings
+      wafer  recipe  temp    power
+      W1     r       350 °C  300 W
+      W2     r       400 °C  400 W
+      On every wafer: pressure=6000 mTorr
+
+    Fair comparisons
+      None.
+
+    Tangled settings
+      temp and power always changed together.
+
+    Suggested wafers
+      wafer S1 = r: temp=400 °C, power=400 W, pressure=5000 mTorr
+      wafer S2 = r: power=400 W, pressure=5000 mTorr
+      wafer S3 = r: pressure=5000 mTorr
+
+    Fair comparisons that they would add
+      temp   400 °C vs 350 °C  S1 vs S2
+      power  400 W vs 300 W    S2 vs S3
+
+    """
+}
