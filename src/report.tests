@@ -313,3 +313,39 @@ test "each value of a setting with a fair pair is in one, or else is named" (lot
 test "each value is in a fair pair or is named, for every three wafers" {
   for lot in small_lots([:temperature, :pressure, :frequency, :pinned]) { check_unpaired(lot) }
 }
+
+// The settings that the report calls tangled, without those that they only changed along with.
+fn called_tangled(report: Str) -> List<Size> {
+  subjects = lines_under("Tangled settings", report)
+    .map(line => line.cut_text(" changed ").0.replace(",", ""))
+  positions.filter(at => subjects.any(subject => subject.words().has(names[at])))
+}
+
+fn check_new_tangles(lot: Lot) {
+  title = "Settings that the suggested wafers would tangle"
+  settings = Notebook.parse(lot.text()).settings
+  report = report_on(lot.text())
+  second_report = report_on(lot.text() + lines_under("Suggested wafers", report).join("\n"))
+  var stuck = List<Text>(), added = ""
+  for at in called_tangled(second_report) {
+    line = "{names[at]} (the limits are {settings[at].limits_text()})"
+    if lot.tangled().has(at) { stuck.push(line) } else { added.add("  {line}\n") }
+  }
+
+  expect lines_under("No wafer within the limits can separate", report) == stuck
+  if added.is_empty() {
+    expect not report.contains(title)
+  } else {
+    expect report.ends_with("\n\n{title}\n{added}")
+  }
+}
+
+test "the report names just the settings that the next one calls tangled" (lot: Lot) {
+  check_new_tangles(lot)
+}
+
+test "it names those that the next one calls tangled, for every three wafers" {
+  for lot in small_lots([:temperature, :pinned, :gas, each(Kind.never_met, :pressure)]) {
+    check_new_tangles(lot)
+  }
+}
