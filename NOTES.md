@@ -5,7 +5,6 @@ SPEC.md is a short brief. These are the choices made where it's silent, which th
 
 - **What do the laboratory's records look like?** No sample came with the brief, so the program reads a plain text file of its own design, which holds the equipment's limits, the recipes and the wafers.
 - **When can't a factor's effect be told apart?** Here, when it varies but has no fair pair. So a fractional factorial design counts as tangled, though a regression could separate its factors if their effects add up.
-- **Does rule 7 cover settings that the suggestions themselves tangle?** Here it covers those that the report calls tangled. If a setting was outside the limits on every wafer and never varied, the suggestions move it inside, perhaps along with another. The next report may then call it tangled, and suggest more wafers. The alternative is to suggest those in the first report.
 - **Is a recorded value outside the limits unreadable?** Here it isn't, since the wafer may really have been run that way. The wafer is compared, with a warning.
 - **May a value leave out its unit?** Here it may not. `pressure=20` is unreadable, since a wrong guess would make a false fair pair.
 - **What do 도, C and F mean?** Here they convert as temperatures. A tilt whose limits are in 도 is compared and printed in 도, but a wafer that gives it in ° is left out, and so is the reverse. C and F are printed as °C and °F, even if they stood for coulombs or farads. The alternative is for each setting to state its kind.
@@ -19,6 +18,7 @@ SPEC.md is a short brief. These are the choices made where it's silent, which th
 6. No suggested wafer is outside the equipment's limits.
 7. If I run the suggested wafers, each tangled setting has a fair pair, or I'm told that the limits rule that out.
 8. Every compared value of a setting that varies is in a fair comparison of that setting, or the report names the value, or calls the setting tangled.
+9. If I run the suggested wafers, any setting that's then tangled was named in the report as one that they would tangle or that no wafer can separate.
 
 ## Other rules
 - A wafer is also left out if it has no base recipe, if that recipe is missing or left out, if nothing sets one of its settings, or if another wafer has its name.

@@ -68,6 +68,8 @@ A *fair pair* differs in exactly one of its full settings. A setting is *tangled
 
 A setting with a fair pair may still have values that are in none, as when 450 °C and 600 W were only ever run together. "Values with no fair comparison" then lists each of those with its wafers. No wafers are suggested for them, and they don't change the exit code.
 
+If a setting was outside its limits on every wafer, the suggestions move it inside, which can tangle it. The report then ends with "Settings that the suggested wafers would tangle". That changes neither the exit code nor the suggestions, so separating those settings takes a second round, if the limits allow it.
+
 | Exit code | Meaning |
 |-|-|
 | 0 | Every wafer was compared |
@@ -127,10 +129,11 @@ The proofs begin once the file has been read and `getsubopt` has split its overr
 - A setting is tangled exactly when it varies and has no fair pair, and each tangled setting is in just one group. A group has exactly the settings that always changed together, and names exactly the others that they never changed without.
 - A value is listed as having no fair comparison exactly when a compared wafer has it, and its setting has fair pairs but none with that value. It's listed with exactly the compared wafers that have it, in file order. So each value of a setting that varies is in a fair comparison, or is listed, or its setting is tangled. The order of the lines is only tested.
 
-**Suggestions (6, 7)**
+**Suggestions (6, 7, 9)**
 - A suggested wafer's recipe, with the overrides that are chosen for it, gives every setting a value that's between the two ends of its limits, or is one of its choices. Reading the limits, and writing the wafer's line, are only tested.
 - Each suggested wafer has a name that no other wafer has.
-- Once they're run, each setting that the report calls tangled has a fair pair, or else it's listed as one that no wafer can separate. It's only listed there if no new wafers within the limits could give it a pair, either with each other or with a wafer that's compared. Moving a value inside the limits may tangle another setting, which the next report deals with.
+- Once they're run, each setting that the report calls tangled has a fair pair, or else it's listed as one that no wafer can separate. It's only listed there if no new wafers within the limits could give it a pair, either with each other or with a wafer that's compared.
+- A setting is listed as one that they would tangle exactly when it isn't tangled now, but would be once they had all been run. So any setting that's then tangled was on that list, or on the list of those that no wafer can separate. The order of the lines is only tested.
 - The comparisons that they would add are exactly the fair pairs that the tangled settings would then have.
 
 ## What's checked as it runs
@@ -141,7 +144,7 @@ The program stops if the C code names a key that doesn't exist, or if a wafer or
 - That choices with different digits are told apart or refused, that a bare number is a choice only as that is written, that equal quantities are the same choice, that choices share a unit, and that a choice is printed as it's listed.
 - The table of units. Every spelling of every unit is in a test, as is that a written amount reads back the same.
 - Printing. The printed pairs, repeats, tangles, values with no fair comparison and warnings, and which wafers are left out, are compared with a plain model's on generated files. So are the tangles and those values for every way that three wafers can differ in four settings.
-- That a suggested wafer's printed line reads back as that wafer. The lines are pasted back into generated files that have units, inherited recipes and values outside the limits, and into files with odd names, units and choices.
+- That a suggested wafer's printed line reads back as that wafer. The lines are pasted back into generated files that have units, inherited recipes and values outside the limits, and into files with odd names, units and choices. On the generated files, the next report has to call tangled just the settings that the first one warned of.
 - That the suggestions take at most one wafer for each tangled setting, if the recorded wafers are within the limits. They aren't always the fewest possible.
 
 Every two wafers are compared, so the time grows with the square of their number. With 30 settings, 1,000 wafers take under a second and 5,000 about 10 s. Each fair pair has a line, so 2,000 wafers that all differ in just one setting print 2 million lines, and need about 650 MB.

@@ -5,15 +5,17 @@ import ./expansion { Experiment, Wafer }
 import ./findings { Runs, rows_of }
 import ./overrides { Partial }
 import ./suggestions { Suggestion, is_inseparable, is_within_limits }
+import ./tangles { is_tangled }
 
 // `overrides` has a place for each setting, and is what the wafer's line gives.
 pub data Proposal { wafer: Wafer, overrides: Partial }
 
 pub data Advice {
   proposals: List<Proposal>,
-  runs: Runs,          // Those of the recorded wafers and the proposed ones together.
-  gained: List<Pair>,  // The fair pairs among those runs that separate a tangled setting.
-  stuck: List<Size>,   // The tangled settings that would still have none.
+  runs: Runs,                 // Those of the recorded wafers and the proposed ones together.
+  gained: List<Pair>,         // The fair pairs among those runs that separate a tangled setting.
+  stuck: List<Size>,          // The tangled settings that would still have none.
+  newly_tangled: List<Size>,  // The settings that only the proposed wafers would tangle.
 }
 
 // Someone who runs the wafer's recipe with its overrides gets exactly the wafer's values.
@@ -98,6 +100,9 @@ fn proposals_for(experiment: Experiment, runs: Runs, planned: [Suggestion]) -> L
 // What the proposals achieve is found afresh, just as it would be once they had been run.
 pub fn Advice.new(experiment: Experiment, runs: Runs, tangled: [Size]) -> Advice {
   proved require runs.group(experiment.wafers)
+  proved require every at: Size {
+    tangled.has(at) == is_tangled(rows_of(experiment.wafers), at)
+  }
 
   // What a user would run is within the limits, including all that it inherits.
   claim every proposal in result.proposals {
@@ -120,12 +125,26 @@ pub fn Advice.new(experiment: Experiment, runs: Runs, tangled: [Size]) -> Advice
     tangled.has(at) and is_inseparable(experiment.settings, rows_of(experiment.wafers), at)
   }
 
+  claim every at: Size {
+    result.newly_tangled.has(at)
+      == (is_tangled(rows_of(afterward), at) and not is_tangled(rows_of(experiment.wafers), at))
+  }
+
+  // Someone who runs them meets no tangle that they weren't told of.
+  claim every at: Size {
+    if is_tangled(rows_of(afterward), at) { result.stuck.has(at) or result.newly_tangled.has(at) }
+  }
+
   planned = suggestions.suggest(experiment.settings, runs.rows, tangled)
   proposals = proposals_for(experiment, runs, planned)
   wafers = experiment.wafers + proposals.map(proposal => copy proposal.wafer)
   all_runs = Runs(wafers)
   gained = all_runs.pairs.filter(pair => tangled.has(pair.setting))
   stuck = tangled.filter(at => not gained.any(pair => pair.setting == at))
+  positions = List.filled_by(experiment.settings.size, at => Size(at))
+  newly_tangled = positions.filter(
+    at => not tangled.has(at) and tangles.varies_with_no_pair(all_runs.rows, all_runs.pairs, at)
+  )
 
   spec planned_rows = runs.rows + planned.map(suggestion => suggestion.values)
   prove rows_of(wafers) == rows_of(experiment.wafers) + planned.map(suggestion => suggestion.values)
@@ -133,5 +152,5 @@ pub fn Advice.new(experiment: Experiment, runs: Runs, tangled: [Size]) -> Advice
     if has_pair(planned_rows, at) { has_pair(rows_of(wafers), at) }
   }
 
-  Advice { proposals, runs: all_runs, gained, stuck }
+  Advice { proposals, runs: all_runs, gained, stuck, newly_tangled }
 }

@@ -131,13 +131,19 @@ fn wafer_line(settings: [Setting], proposal: Proposal) -> Text {
   if overrides.is_empty() { header } else { "{header}: {overrides.join(", ")}" }
 }
 
+fn with_limits(settings: [Setting], positions: [Size]) -> List<Text> {
+  positions.map(at => "{settings[at].name} (the limits are {settings[at].limits_text()})")
+}
+
 fn advice_sections(settings: [Setting], advice: Advice) -> Text {
   gained = fair_comparisons(settings, advice.runs, advice.gained)
-  stuck =
-    advice.stuck.map(at => "{settings[at].name} (the limits are {settings[at].limits_text()})")
   section("Suggested wafers", advice.proposals.map(proposal => wafer_line(settings, proposal)))
     + section("Fair comparisons that they would add", gained)
-    + section("No wafer within the limits can separate", stuck)
+    + section("No wafer within the limits can separate", with_limits(settings, advice.stuck))
+    + section(
+      "Settings that the suggested wafers would tangle",
+      with_limits(settings, advice.newly_tangled),
+    )
 }
 
 pub fn write(experiment: Experiment) -> Text {

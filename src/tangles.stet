@@ -84,6 +84,11 @@ pub spec fn is_accurate(tangle: Tangle, rows: [Row], width: Size) -> Bool {
     }
 }
 
+pub fn varies_with_no_pair(rows: [Row], pairs: [Pair], setting: Size) -> Bool {
+  rows.any(row => row[setting] != rows[0][setting])
+    and not pairs.any(pair => pair.setting == setting)
+}
+
 // `pairs` are the rows' fair pairs.
 pub fn find(rows: [Row], width: Size, pairs: [Pair]) -> List<Tangle> {
   require rows.all(row => row.size == width)
@@ -102,10 +107,7 @@ pub fn find(rows: [Row], width: Size, pairs: [Pair]) -> List<Tangle> {
     invariant tangles.all_distinct(tangle => tangle.setting)
       and every tangle in tangles { tangle.setting < setting }
 
-    varies = rows.any(row => row[setting] != rows[0][setting])
-    if varies and not pairs.any(pair => pair.setting == setting) {
-      tangles.push(tangle_of(rows, width, setting))
-    }
+    if varies_with_no_pair(rows, pairs, setting) { tangles.push(tangle_of(rows, width, setting)) }
   }
 
   tangles
