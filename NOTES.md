@@ -1,13 +1,7 @@
 # Notes
 
 ## Open questions
-SPEC.md is a short brief. These are the choices made where it's silent, which the owner may want to change.
-
-- **What do the laboratory's records look like?** No sample came with the brief, so the program reads a plain text file of its own design, which holds the equipment's limits, the recipes and the wafers.
-- **When can't a factor's effect be told apart?** Here, when it varies but has no fair pair. So a fractional factorial design counts as tangled, though a regression could separate its factors if their effects add up.
-- **Is a recorded value outside the limits unreadable?** Here it isn't, since the wafer may really have been run that way. The wafer is compared, with a warning.
-- **May a value leave out its unit?** Here it may not. `pressure=20` is unreadable, since a wrong guess would make a false fair pair.
-- **What do 도, C and F mean?** Here they convert as temperatures. A tilt whose limits are in 도 is compared and printed in 도, but a wafer that gives it in ° is left out, and so is the reverse. C and F are printed as °C and °F, even if they stood for coulombs or farads. The alternative is for each setting to state its kind.
+- **Is `−1`, with a typeset minus, written differently from the choice `-1`?** Here it isn't, since any dash in a number reads as `-`. So the wafer has that choice. The alternative is to leave it out, as one with `-1.0` is.
 
 ## Rules that must always hold
 1. Two wafers are called a fair pair only if their full settings differ in exactly one place, and no such pair is missed.
@@ -21,6 +15,8 @@ SPEC.md is a short brief. These are the choices made where it's silent, which th
 9. If I run the suggested wafers, any setting that's then tangled was named in the report as one that they would tangle or that no wafer can separate.
 
 ## Other rules
+- A fractional factorial design counts as tangled, though a regression could separate its factors if their effects add up.
+- A wafer with a value outside the limits is compared, with a warning, since it may really have been run that way.
 - A wafer is also left out if it has no base recipe, if that recipe is missing or left out, if nothing sets one of its settings, or if another wafer has its name.
 - A recipe with an unreadable override, a missing base or a circle of bases is left out, along with all that inherit from it, even if they override the bad key.
 - Only the first problem of each wafer or recipe is reported.
@@ -31,6 +27,7 @@ SPEC.md is a short brief. These are the choices made where it's silent, which th
 - Choices that begin with numbers are quantities if their units convert to each other, and otherwise words, as in `1A | 1B` or `0 | 100 W | 200 W`. Either way, a choice that has a unit matches an equal quantity in any unit.
 - Two choices that are the same number in the same unit but are written differently, as in `2.1 | 2.10`, stop the run.
 - A temperature is a point on its scale and never a difference, so 5 K isn't 5 °C.
+- 도, C and F convert as temperatures. A tilt whose limits are in 도 is compared and printed in 도, but a wafer that gives it in ° is left out, and so is the reverse. C and F are printed as °C and °F, even if they stood for coulombs or farads.
 - A number's exponent is at most 999 either way, since it's expanded exactly. Numbers have no thousands separators. In a quantity, a typeset minus or a dash reads as `-`.
 - A choice is printed just as the limits list it, with any unit that it shares. Any other value is printed in the unit of its limits, unless its digits would never end there. Then it's printed in a unit in which they do.
 - A line ends at LF, CR LF, CR or any other of Unicode's line breaks, such as a word processor's, and so does a comment.
