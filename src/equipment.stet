@@ -63,18 +63,16 @@ fn Choice.matches(self, text: Str, quantity: Quantity?) -> Bool {
   @text == text or (@quantity is some(own) and quantity is some(other) and own.is_same_as(other))
 }
 
+fn is_bare_number(text: Str) -> Bool { Quantity.parse(text) is some(number) and number.is_bare() }
+
 // Turns 30 | 60 | 90 s into 30 s | 60 s | 90 s. Only the last choice may have a unit, and it has to
 // follow a space, since the A of 1 | 2 | 2A is part of a label.
 fn with_shared_unit(take choices: List<Text>) -> List<Text> {
   last = choices.last() else return choices
   (_, some(unit)) = last.cut(' ') else return choices
-  with_units = choices.filter(text => Quantity.parse(text)?.is_bare() == false)
+  with_units = choices.filter(text => Quantity.parse(text) is not none and not is_bare_number(text))
   if with_units != [last] { return choices }
-  choices.map(text => if Quantity.parse(text)?.is_bare() == true {
-    "{text} {unit}"
-  } else {
-    copy text
-  })
+  choices.map(text => if is_bare_number(text) { "{text} {unit}" } else { copy text })
 }
 
 // Choices such as 1A | 1B | 1C begin with numbers, but they're labels. They're only amounts if
@@ -114,8 +112,11 @@ pub fn Setting.read(self, text: Str) -> Value {
   if @limits is :one_of(choices)
       and choices.first_where(listed => listed.matches(text, parsed)) is some(choice) {
     // A bare number may be a label, and mask 2.1 isn't mask 2.10.
-    is_respelled = units.with_plain_minus(text) != units.with_plain_minus(choice.text)
-    if parsed is some(number) and number.is_bare() and is_respelled { fail BadValue.not_a_choice }
+    is_label = parsed is some(number) and number.is_bare()
+    if is_label and units.with_plain_minus(text) != units.with_plain_minus(choice.text) {
+      fail BadValue.not_a_choice
+    }
+
     return choice.value
   }
 
