@@ -42,11 +42,27 @@ proof fn shown_values_are_paired(wafers: [Wafer], runs: Runs, setting: Size, val
 fn paired_values(runs: Runs, setting: Size) -> Set<Value> {
   claim every value: Value { result.has(value) == is_shown(runs, setting, value) }
 
-  var values = Set<Value>()
-  for pair in runs.pairs {
+  // A run may be in thousands of pairs, so it's marked first and its value is hashed just once.
+  var is_in_pair = List.filled(runs.rows.size, false)
+  for at, pair in runs.pairs {
+    invariant every done in runs.pairs[..at] {
+      if done.setting == setting { done.first < runs.rows.size and done.second < runs.rows.size }
+    }
+
+    invariant every run in 0..runs.rows.size {
+      is_in_pair[run] == runs.pairs[..at].any(
+        done => done.setting == setting and (done.first == run or done.second == run)
+      )
+    }
+
     if pair.setting != setting { continue }
-    values.add(runs.rows[pair.first][setting])
-    values.add(runs.rows[pair.second][setting])
+    is_in_pair[pair.first] = true
+    is_in_pair[pair.second] = true
+  }
+
+  var values = Set<Value>()
+  for run, row in runs.rows {
+    if is_in_pair[run] { values.add(row[setting]) }
   }
 
   values
