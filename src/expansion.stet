@@ -135,6 +135,7 @@ fn Experiment.add_recipe(edit self, records: Records, name: Text) {
   }
 
   for at, link in reverse chain {
+    // Each link can be settled, since its base has been and all that's settled is right.
     invariant @agrees_with(records)
     invariant @is_settled(records, if at < chain.size { some(chain[at]) } else { next })
 

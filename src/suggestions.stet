@@ -37,6 +37,7 @@ fn outside_limits(settings: [Setting], row: [Value]) -> List<Size> {
 
   var outside = List<Size>()
   for at, setting in settings {
+    // So far, it has just the positions that are outside.
     invariant every earlier in 0..at {
       outside.has(earlier) == not settings[earlier].limits.include(row[earlier])
     }

@@ -48,6 +48,8 @@ proof fn first_member_stands_for(tangle: Tangle, tangles: [Tangle], rows: [Row],
   }
 
   first = tangle.together[0]
+
+  // The group has at least the setting itself, so it has a first member.
   prove first < width and changed_together(rows, tangle.setting, first)
 
   // The group's first member is tangled too, so it has a tangle of its own.
@@ -77,7 +79,7 @@ pub proof fn first_members_cover(tangles: [Tangle], groups: [Tangle], rows: [Row
   } by {
     // A member changed together with the group's own setting, which is tangled.
     prove member < width and changed_together(rows, group.setting, member)
-    partner_is_tangled(rows, group.setting, member)
+    partner_is_tangled(rows, group.setting, member)  // So the member is tangled too.
   }
 
   prove every first in 0..groups.size {
