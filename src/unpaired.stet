@@ -45,10 +45,6 @@ fn paired_values(runs: Runs, setting: Size) -> Set<Value> {
   // A run may be in thousands of pairs, so it's marked first and its value is hashed just once.
   var is_in_pair = List.filled(runs.rows.size, false)
   for at, pair in runs.pairs {
-    invariant every done in runs.pairs[..at] {
-      if done.setting == setting { done.first < runs.rows.size and done.second < runs.rows.size }
-    }
-
     invariant every run in 0..runs.rows.size {
       is_in_pair[run] == runs.pairs[..at].any(
         done => done.setting == setting and (done.first == run or done.second == run)

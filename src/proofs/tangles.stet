@@ -69,7 +69,6 @@ pub proof fn first_members_cover(tangles: [Tangle], groups: [Tangle], rows: [Row
   require groups == tangles.filter(tangle => tangle.together.first() == tangle.setting)
   claim are_groups(groups, rows, width)
 
-  prove every tangle in tangles { is_tangled(rows, tangle.setting) }
   prove every tangle in tangles { groups.any(group => group.together.has(tangle.setting)) } by {
     first_member_stands_for(tangle, tangles, rows, width)
   }
