@@ -94,7 +94,7 @@ A range's ends share a unit but never an exponent. If the upper end has an expon
 
 If only the last choice has a unit, and a space comes before that unit, every bare number among the choices takes it. So `30 | 60 | 90 s` reads and prints as `30 s | 60 s | 90 s`, and `time=60` then has no unit. `off | 50 | 100 W` shares its unit too, while `1 | 2 | 2A` and `30 | 60 s | 1 min` don't. Any one word counts as a unit, even in `1 | 2 | 3 spare`.
 
-A number with no unit may be a label, so it has to be written as its choice is. With `2.9 | 2.10`, `mask=2.1` is unreadable. A number that equals no choice is only outside the limits, and is compared as a number, so an unlisted 2.2 and 2.20 count as the same. Quantities with units match by amount.
+A number with no unit may be a label, so it has to be written as its choice is. With `2.9 | 2.10`, `mask=2.1` is unreadable. `mask=2.2` equals neither choice, so it's only outside the limits, and is compared as a number: an unlisted 2.2 and 2.20 count as the same. Quantities with units match by amount.
 
 A value needs a unit if its limits have one. These convert, and any other unit, such as rpm or %, matches only itself. Forms such as ℃, ㎛ and cm² work too.
 
@@ -141,7 +141,7 @@ The program stops if the C code names a key that doesn't exist, or if a wafer or
 
 ## What's only tested
 - Reading the file, its numbers and its limits, and the C code. Splitting overrides, reading limits and following chains of recipes from the file's text are each compared with a plain model on generated input, and so are finding the wafers among comments and line endings, and finding the comments that look like overrides.
-- That choices with different digits are told apart or refused, that a bare number is a choice only as that is written, that equal quantities are the same choice, that choices share a unit, and that a choice is printed as it's listed.
+- That choices with different digits are told apart or refused, that a bare number has to be written as its choice is, that equal quantities are the same choice, that choices share a unit, and that a choice is printed as it's listed.
 - The table of units. Every spelling of every unit is in a test, as is that a written amount reads back the same.
 - Printing. The printed pairs, repeats, tangles, values with no fair comparison and warnings, and which wafers are left out, are compared with a plain model's on generated files. So are the tangles and those values for every way that three wafers can differ in four settings.
 - That a suggested wafer's printed line reads back as that wafer. The lines are pasted back into generated files that have units, inherited recipes and values outside the limits, and into files with odd names, units and choices. On the generated files, the next report has to call tangled just the settings that the first one warned of.
