@@ -1,7 +1,7 @@
 # Notes
 
 ## Open questions
-- **Is `−1`, with a typeset minus, written differently from the choice `-1`?** Here it isn't, since any dash in a number reads as `-`. So the wafer has that choice. The alternative is to leave it out, as one with `-1.0` is.
+None.
 
 ## Rules that must always hold
 1. Two wafers are called a fair pair only if their full settings differ in exactly one place, and no such pair is missed.
@@ -13,6 +13,9 @@
 7. If I run the suggested wafers, each tangled setting has a fair pair, or I'm told that the limits rule that out.
 8. Every compared value of a setting that varies is in a fair comparison of that setting, or the report names the value, or calls the setting tangled.
 9. If I run the suggested wafers, any setting that's then tangled was named in the report as one that they would tangle or that no wafer can separate.
+10. An effect is credited to a setting only from wafers that differ in just that setting, and no such measured pair is missed.
+11. Results never change which wafers are compared, paired or suggested.
+12. The units in which I write results never change an effect or a verdict.
 
 ## Other rules
 - A fractional factorial design counts as tangled, though a regression could separate its factors if their effects add up.
@@ -26,11 +29,15 @@
 - A word that isn't one of a setting's choices is unreadable. A quantity that isn't one of them is only outside the limits.
 - Choices that begin with numbers are quantities if their units convert to each other, and otherwise words, as in `1A | 1B` or `0 | 100 W | 200 W`. Either way, a choice that has a unit matches an equal quantity in any unit.
 - Two choices that are the same number in the same unit but are written differently, as in `2.1 | 2.10`, stop the run.
-- A temperature is a point on its scale and never a difference, so 5 K isn't 5 °C.
+- A typeset minus isn't a different way of writing a number, so `−1` is the choice `-1`, though `-1.0` is unreadable.
+- A temperature in the file, even a result, is a point on its scale and never a difference, so 5 K isn't 5 °C.
 - 도, C and F convert as temperatures. A tilt whose limits are in 도 is compared and printed in 도, but a wafer that gives it in ° is left out, and so is the reverse. C and F are printed as °C and °F, even if they stood for coulombs or farads.
 - A number's exponent is at most 999 either way, since it's expanded exactly. Numbers have no thousands separators. In a quantity, a typeset minus or a dash reads as `-`.
 - A choice is printed just as the limits list it, with any unit that it shares. Any other value is printed in the unit of its limits, unless its digits would never end there. Then it's printed in a unit in which they do.
 - A line ends at LF, CR LF, CR or any other of Unicode's line breaks, such as a word processor's, and so does a comment.
 - Full-width letters, digits and punctuation read as ASCII, and decomposed Hangul reads as composed.
-- Bytes that aren't UTF-8 are ignored in a comment, make an override or a base's name unreadable, and stop the run anywhere else.
-- A suggestion uses values that have been run, where the limits allow those, and otherwise a stated limit or choice. Suggestions are named S1, S2 and so on, skipping the names in use.
+- Bytes that aren't UTF-8 are ignored in a comment, make an override, a measured value or a base's name unreadable, and stop the run anywhere else.
+- A suggestion uses values that have been run, where the limits allow those, and otherwise a stated limit or choice. Suggestions are named S1, S2 and so on, skipping the names that wafer lines use. A name that only a result line has isn't skipped.
+- A measurement's unit is bad if a range couldn't have it, as with `5 nm`, `1/s`, `ohm cm` or `nm,um`. `measure index:` has no unit.
+- All that comes before a result line's colon is the wafer's name, so `result W1 = r: …` and `result W1 index=1.46` have bad names and stop the run. A result line with an empty list gives nothing, but still needs a compared wafer.
+- A comment that looks like more results is a problem at the end of its own line, so it's reported ahead of one on the wafer's later lines. Only a measurement's name makes a result's comment look so, and only a setting's name a wafer's or a recipe's.
