@@ -595,3 +595,15 @@ test "a setting that the suggestions move isn't named if it gets a fair pair" {
 
     """
 }
+
+test "a measurement with a setting's name stops the run" {
+  lot = """
+    measure temp: C
+    setting temp: 200 .. 450 C
+    recipe r: temp=350C
+    wafer W1 = r
+    """
+  expect run_on(lot) == 2
+  expect Stdout.out.is_empty()
+  expect Log.lines == ["confounds: line 2: temp is already defined"]
+}

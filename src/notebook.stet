@@ -4,6 +4,10 @@ import printf
 import unicode
 import ./equipment { BadLimits, Setting }
 import ./suboptions
+import ./units { Unit }
+
+// Something that's measured on a wafer once it has been run.
+pub data Measurement { name: Text, unit: Unit }
 
 // A recipe or a wafer, written as `NAME = BASE: OVERRIDES # COMMENT`.
 pub data Entry { line: Int, name: Text, base: Text?, overrides: Text, comment: Text = "" }
@@ -12,6 +16,7 @@ pub data Notebook {
   settings: List<Setting> = [],
   recipes: Map<Text, Entry> = Map(),
   wafers: List<Entry> = [],
+  measurements: List<Measurement> = [],
 }
 
 pub type Mistake =
@@ -20,17 +25,19 @@ pub type Mistake =
   | bad_name(Text)
   | defined_twice(Text)
   | bad_limits(BadLimits)
+  | bad_unit(Text)
   | unwritable(value: Text)
 
 pub data BadLine { line: Int, mistake: Mistake }
 
 pub fn Mistake.message(self) -> Text {
   match self {
-    :unknown_line => "expected a line that begins with setting, recipe or wafer"
+    :unknown_line => "expected a line that begins with setting, recipe, wafer or measure"
     :not_utf8 => "this isn't UTF-8, so convert the file if it's in CP949 or UTF-16"
     :bad_name(name) => "expected a name of one word, but found \"{name}\""
     :defined_twice(name) => "{name} is already defined"
     :bad_limits(reason) => reason.message
+    :bad_unit(unit) => "expected a unit such as nm, but found \"{unit}\""
     :unwritable(value) => "\"{value}\" couldn't be written in a wafer's overrides"
   }
 }
@@ -91,10 +98,15 @@ fn is_writable(value: Str) -> Bool {
   not value.has(',') and normalize(printf.replace_control_chars(override)).0 == override
 }
 
+fn Notebook.has_key(self, name: Str) -> Bool {
+  @settings.any(setting => setting.name == name)
+    or @measurements.any(measurement => measurement.name == name)
+}
+
 fn Notebook.add_setting(edit self, header: Str, limits: Str) {
   name = read_name(header)
   if limits.contains(replacement) { fail Mistake.not_utf8 }
-  if @settings.any(setting => setting.name == name) { fail Mistake.defined_twice(name) }
+  if @has_key(name) { fail Mistake.defined_twice(name) }
 
   // An override loses the spaces around an equals sign, so a choice such as "O2 = 5%" has to too.
   tidy = suboptions.without_spaces_at_separators(limits)
@@ -106,6 +118,16 @@ fn Notebook.add_setting(edit self, header: Str, limits: Str) {
   @settings.push(setting)
 }
 
+fn Notebook.add_measurement(edit self, header: Str, symbol: Str) {
+  name = read_name(header)
+  if symbol.contains(replacement) { fail Mistake.not_utf8 }
+  if @has_key(name) { fail Mistake.defined_twice(name) }
+
+  unit = Unit.named(symbol) else fail Mistake.bad_unit(symbol)
+  if not is_writable(unit.symbol) { fail Mistake.bad_unit(symbol) }
+  @measurements.push(Measurement { name, unit })
+}
+
 fn Notebook.add_line(edit self, line: Int, written: Str) {
   (text, comment) = normalize(written)
   (keyword, rest) = text.cut(' ')
@@ -114,6 +136,7 @@ fn Notebook.add_line(edit self, line: Int, written: Str) {
   match keyword {
     "" => {}
     "setting" => @add_setting(header, body)
+    "measure" => @add_measurement(header, body)
     "wafer" => @wafers.push(read_entry(line, header, body, comment))
     "recipe" => {
       recipe = read_entry(line, header, body, comment)

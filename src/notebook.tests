@@ -38,7 +38,7 @@ fn mistake_in(input: [u8]) -> Text? {
 }
 
 test mistake_in {
-  "\nwaffer W1 = a"                    => "2: expected a line that begins with setting, recipe or wafer"
+  "\nwaffer W1 = a"                    => "2: expected a line that begins with setting, recipe, wafer or measure"
   "wafer W1 a: x=1"                    => `1: expected a name of one word, but found "W1 a"`
   "recipe"                             => `1: expected a name of one word, but found ""`
   "setting a,b: 1..2"                  => `1: expected a name of one word, but found "a,b"`
@@ -50,6 +50,13 @@ test mistake_in {
   "setting x: 1..2 a\u{fe50}b"         => `1: "1 a,b" couldn't be written in a wafer's overrides`
   "setting x: #1 | Ar #2 | 산소 | a:b" => none
   "setting x: 2..1"                    => "1: the lower limit is above the upper one"
+  "measure depth nm"                   => `1: expected a name of one word, but found "depth nm"`
+  "measure : nm"                       => `1: expected a name of one word, but found ""`
+  "measure x\nmeasure x: nm"           => "2: x is already defined"
+  "measure x\nsetting x: 1..2"         => "2: x is already defined"
+  "setting x: 1..2\nmeasure x"         => "2: x is already defined"
+  "recipe x\nwafer x = x\nmeasure x"   => none
+  "measure x: 0 .. 5 nm"               => `1: expected a unit such as nm, but found "0 .. 5 nm"`
 }
 
 test "CP949 is refused in a name or a choice, and left for later in an override" {
@@ -95,4 +102,26 @@ test "every wafer that an editor shows is read, with its line" (lines: List<(Lin
   }
 
   expect Notebook.parse(input).wafers == expected
+}
+
+test "a measurement has any spelling of a unit, or none" {
+  (line, symbol) = each(
+    ("measure x: um", "μm"),
+    ("measure x：℃ # at the chuck", "°C"),
+    ("measure x: Ω/sq", "Ω/sq"),
+    ("measure x:", ""),
+    ("measure x", ""),
+  )
+  [measurement] = Notebook.parse(line).measurements else panic("there's one measurement")
+  expect measurement.name == "x" and measurement.unit.symbol == symbol
+}
+
+test "a unit that a result couldn't have is refused" {
+  unit = each("5", "5nm", "1/s", "ohm cm", "nm | um", "nm,um", "nm,", "a\u{1b}", "a\0")
+  expect Notebook.parse("measure x: {unit}") fails BadLine { line: 1, mistake: :bad_unit(_) }
+}
+
+test "CP949 is refused in a measurement's name or unit" {
+  line = concat([each("measure ", "measure x: a"), [0xbf, 0xc2]])
+  expect Notebook.parse(line) fails BadLine { line: 1, mistake: :not_utf8 }
 }

@@ -106,7 +106,7 @@ pub fn with_plain_minus(text: Str) -> Text {
 }
 
 // Returns none if the text couldn't be a unit, as when it's the rest of a mistyped number.
-fn Unit.named(written: Str) -> Unit? {
+pub fn Unit.named(written: Str) -> Unit? {
   symbol = with_plain_minus(unicode.nfkc(written))  // NFKC gives cm⁻² a typeset minus.
   if known_units.first_where(unit => unit.symbol == symbol or unit.aliases.has(symbol))
       is some(unit) {
