@@ -121,8 +121,13 @@ pub fn Setting.read(self, text: Str) -> Value {
   }
 
   unit = @unit else fail BadValue.not_a_choice
+  :amount(amount_for(unit, parsed))
+}
+
+// Returns the quantity's amount in the base unit, so long as it converts to `unit`.
+pub fn amount_for(unit: Unit, parsed: Quantity?) -> Ratio {
   quantity = parsed else fail BadValue.not_a_number
-  if quantity.unit.dimension == unit.dimension { return :amount(quantity.amount) }
+  if quantity.unit.dimension == unit.dimension { return quantity.amount }
   if quantity.is_bare() { fail BadValue.no_unit }
   fail BadValue.wrong_unit
 }

@@ -20,6 +20,7 @@ pub type Reason =
   | circular
   | unset(setting: Text)
   | shared_name
+  | not_compared  // Only results are left out for this.
 
 pub fn Reason.message(self) -> Text {
   match self {
@@ -31,6 +32,7 @@ pub fn Reason.message(self) -> Text {
     :circular => "its base recipes go round in a circle"
     :unset(setting) => "nothing sets {setting}"
     :shared_name => "another wafer has the same name"
+    :not_compared => "there's no compared wafer of that name"
   }
 }
 

@@ -5,10 +5,11 @@ import system
 import ./expansion
 import ./notebook { Notebook }
 import ./report
+import ./results { Results }
 
 // Finds the fair comparisons among test wafers, and the settings that always changed together.
 data Options {
-  file: cli.FileOrDash?,  // the settings, recipes and wafers (default: standard input)
+  file: cli.FileOrDash?,  // the settings, recipes, wafers and results (default: standard input)
 }
 
 Options is cli.Cli { file as "FILE" }
@@ -36,10 +37,11 @@ fn main() -> u8 {
   }
 
   experiment = expansion.expand(notebook)
-  io.write_stdout(report.write(experiment)) catch e {
+  results = Results(notebook, experiment.wafers)
+  io.write_stdout(report.write(experiment, results)) catch e {
     return complain(output_lost, "the output is incomplete: {e}")
   }
 
   is_whole = experiment.wafers_left_out.is_empty() and experiment.recipes_left_out.is_empty()
-  if is_whole { 0 } else { some_left_out }
+  if is_whole and results.left_out.is_empty() { 0 } else { some_left_out }
 }

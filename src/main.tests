@@ -607,3 +607,33 @@ test "a measurement with a setting's name stops the run" {
   expect Stdout.out.is_empty()
   expect Log.lines == ["confounds: line 2: temp is already defined"]
 }
+
+test "a result that can't be read is left out, and its wafer is still compared" {
+  lot = """
+    setting power: 0 .. 600 W
+    measure thickness: nm
+    recipe r: power=300W
+    wafer W1 = r
+    wafer W2 = r: power=400W
+    result W1: thickness=3s
+    """
+  expect run_on(lot) == 1
+  expect Stdout.out == """
+    2 wafers compared, 0 left out
+
+    Left out
+      result W1 (line 6): "thickness=3s" has a unit that doesn't convert
+
+    Full settings
+      wafer  recipe  power
+      W1     r       300 W
+      W2     r       400 W
+
+    Fair comparisons
+      power  300 W vs 400 W  W1 vs W2
+
+    Tangled settings
+      None.
+
+    """
+}

@@ -1,5 +1,5 @@
-// Reads the laboratory's file into its settings, recipes and wafers. Overrides are kept as text,
-// since a mistake in one spoils only the wafers that depend on it.
+// Reads the laboratory's file into its settings, recipes, wafers, measurements and results.
+// Overrides and results are kept as text, since a mistake in one spoils only what depends on it.
 import printf
 import unicode
 import ./equipment { BadLimits, Setting }
@@ -9,7 +9,8 @@ import ./units { Unit }
 // Something that's measured on a wafer once it has been run.
 pub data Measurement { name: Text, unit: Unit }
 
-// A recipe or a wafer, written as `NAME = BASE: OVERRIDES # COMMENT`.
+// A recipe or a wafer, written as `NAME = BASE: OVERRIDES # COMMENT`, or a line of a wafer's
+// results, which has no base.
 pub data Entry { line: Int, name: Text, base: Text?, overrides: Text, comment: Text = "" }
 
 pub data Notebook {
@@ -17,6 +18,7 @@ pub data Notebook {
   recipes: Map<Text, Entry> = Map(),
   wafers: List<Entry> = [],
   measurements: List<Measurement> = [],
+  results: List<Entry> = [],
 }
 
 pub type Mistake =
@@ -32,7 +34,7 @@ pub data BadLine { line: Int, mistake: Mistake }
 
 pub fn Mistake.message(self) -> Text {
   match self {
-    :unknown_line => "expected a line that begins with setting, recipe, wafer or measure"
+    :unknown_line => "expected a line that begins with setting, recipe, wafer, measure or result"
     :not_utf8 => "this isn't UTF-8, so convert the file if it's in CP949 or UTF-16"
     :bad_name(name) => "expected a name of one word, but found \"{name}\""
     :defined_twice(name) => "{name} is already defined"
@@ -138,6 +140,8 @@ fn Notebook.add_line(edit self, line: Int, written: Str) {
     "setting" => @add_setting(header, body)
     "measure" => @add_measurement(header, body)
     "wafer" => @wafers.push(read_entry(line, header, body, comment))
+    "result" =>
+      @results.push(Entry { line, name: read_name(header), base: none, overrides: body, comment })
     "recipe" => {
       recipe = read_entry(line, header, body, comment)
       if @recipes.has(recipe.name) { fail Mistake.defined_twice(recipe.name) }

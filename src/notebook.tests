@@ -38,7 +38,7 @@ fn mistake_in(input: [u8]) -> Text? {
 }
 
 test mistake_in {
-  "\nwaffer W1 = a"                    => "2: expected a line that begins with setting, recipe, wafer or measure"
+  "\nwaffer W1 = a"                    => "2: expected a line that begins with setting, recipe, wafer, measure or result"
   "wafer W1 a: x=1"                    => `1: expected a name of one word, but found "W1 a"`
   "recipe"                             => `1: expected a name of one word, but found ""`
   "setting a,b: 1..2"                  => `1: expected a name of one word, but found "a,b"`
@@ -57,6 +57,8 @@ test mistake_in {
   "setting x: 1..2\nmeasure x"         => "2: x is already defined"
   "recipe x\nwafer x = x\nmeasure x"   => none
   "measure x: 0 .. 5 nm"               => `1: expected a unit such as nm, but found "0 .. 5 nm"`
+  "result W1=a: x=1"                   => `1: expected a name of one word, but found "W1=a"`
+  "result W1 x=1"                      => `1: expected a name of one word, but found "W1 x=1"`
 }
 
 test "CP949 is refused in a name or a choice, and left for later in an override" {

@@ -7,17 +7,18 @@ pub type Partial = List<Value?>
 
 pub type BadOverride =
   | unknown_key(written: Text)
-  | repeated_key(Setting)
-  | no_value(Setting)
-  | bad_value(Setting, written: Text, BadValue)
+  | repeated_key(key: Text)
+  | no_value(key: Text)
+  | bad_value(key: Text, written: Text, BadValue, limits: Text?)  // A measurement has no limits.
 
 pub fn BadOverride.message(self) -> Text {
   match self {
     :unknown_key(written) => "unknown key in \"{written}\""
-    :repeated_key(setting) => "{setting.name} is given more than once"
-    :no_value(setting) => "{setting.name} has no value"
-    :bad_value(setting, written, reason) =>
-      "\"{setting.name}={written}\" {reason.message} (the limits are {setting.limits_text()})"
+    :repeated_key(key) => "{key} is given more than once"
+    :no_value(key) => "{key} has no value"
+    :bad_value(key, written, reason, none) => "\"{key}={written}\" {reason.message}"
+    :bad_value(key, written, reason, some(limits)) =>
+      "\"{key}={written}\" {reason.message} (the limits are {limits})"
   }
 }
 
@@ -93,12 +94,12 @@ pub fn apply(settings: [Setting], inherited: [Value?], overrides: [Suboption]) -
         setting = settings[key]
         if is_given[key] {
           prove overrides.count(done => sets(done, key)) >= 2
-          fail BadOverride.repeated_key(setting)
+          fail BadOverride.repeated_key(setting.name)
         }
 
-        text = written else fail BadOverride.no_value(setting)
+        text = written else fail BadOverride.no_value(setting.name)
         value = setting.read(text) catch reason {
-          fail BadOverride.bad_value(setting, text, reason)
+          fail BadOverride.bad_value(setting.name, text, reason, setting.limits_text())
         }
 
         values[key] = value

@@ -17,8 +17,8 @@ pub fn Records.new(notebook: Notebook) -> Records {
 
   keys = notebook.settings.map(setting => copy setting.name)
   var recipes = Map<Text, Record>()
-  for name, entry in notebook.recipes { recipes[name] = record_of(entry, keys) }
-  wafers = notebook.wafers.map(entry => record_of(entry, keys))
+  for name, entry in notebook.recipes { recipes[name] = Record(entry, keys) }
+  wafers = notebook.wafers.map(entry => Record(entry, keys))
   Records { settings: notebook.settings, recipes, wafers }
 }
 
@@ -29,7 +29,7 @@ fn looks_like_overrides(comment: Str, keys: [Text]) -> Bool {
   rest.split(',').any(item => item.cut('=') is (key, some(_)) and keys.has(key.trim()))
 }
 
-fn record_of(entry: Entry, keys: [Text]) -> Record {
+pub fn Record.new(entry: Entry, keys: [Text]) -> Record {
   Record {
     entry,
     overrides: suboptions.split(entry.overrides, keys),

@@ -6,6 +6,7 @@ import ./comparisons { Pair }
 import ./equipment { Setting }
 import ./expansion { Experiment, LeftOut, Wafer }
 import ./findings { Findings, Runs }
+import ./results { Results }
 import ./tangles { Tangle }
 import ./unpaired
 
@@ -31,10 +32,11 @@ fn left_out_line(kind: Str, left: LeftOut) -> Text {
   "{kind} {left.entry.name} (line {left.entry.line}): {left.reason.message()}"
 }
 
-fn left_out(experiment: Experiment) -> List<Text> {
+fn left_out(experiment: Experiment, results: Results) -> List<Text> {
   recipes = experiment.recipes_left_out.values().sorted_by(left => left.entry.line)
   recipes.map(left => left_out_line("recipe", left))
     + experiment.wafers_left_out.map(left => left_out_line("wafer", left))
+    + results.left_out.sorted_by(left => left.entry.line).map(left => left_out_line("result", left))
 }
 
 fn outside_limits(experiment: Experiment) -> List<Text> {
@@ -146,7 +148,7 @@ fn advice_sections(settings: [Setting], advice: Advice) -> Text {
     )
 }
 
-pub fn write(experiment: Experiment) -> Text {
+pub fn write(experiment: Experiment, results: Results) -> Text {
   Findings { runs, tangled, groups } = Findings(experiment.wafers, experiment.settings.size)
   tangle_lines = groups.map(group => tangle_line(experiment.settings, group))
   advice = if tangled.is_empty() {
@@ -157,7 +159,7 @@ pub fn write(experiment: Experiment) -> Text {
 
   compared = experiment.wafers.size.with_noun("wafer", "wafers")
   "{compared} compared, {experiment.wafers_left_out.size.with_commas()} left out\n"
-    + section("Left out", left_out(experiment))
+    + section("Left out", left_out(experiment, results))
     + section("Outside the limits, but still compared", outside_limits(experiment))
     + section("Full settings", full_settings(experiment))
     + section("Repeats, with the same full settings", repeats(runs))

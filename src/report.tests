@@ -72,7 +72,11 @@ fn Lot.tangled(self) -> List<Size> {
   positions.filter(at => changes.any(changed => changed.has(at)) and not changes.has([at]))
 }
 
-fn report_on(text: Str) -> Text { write(expansion.expand(Notebook.parse(text))) }
+fn report_on(text: Str) -> Text {
+  notebook = Notebook.parse(text)
+  experiment = expansion.expand(notebook)
+  write(experiment, Results(notebook, experiment.wafers))
+}
 
 // Returns a section's lines, without the spaces that line them up.
 fn lines_under(title: Str, report: Str) -> List<Text> {
@@ -245,16 +249,17 @@ const odd_lots: List<Text> = [
 ]
 
 test "a suggestion can be pasted back, whatever its names, units and choices are made of" {
+  no_results = Results(Notebook {}, [])
   (template, first) = (each(odd_lots), each(odd_pieces))
   for rest in odd_pieces.flat_map(second => odd_pieces.map(third => second + third)) {
     text = template.replace("@", first + rest)
     before = expansion.expand(Notebook.parse(text) catch _ { continue })
-    suggested = lines_under("Suggested wafers", write(before))
+    suggested = lines_under("Suggested wafers", write(before, no_results))
     after = expansion.expand(Notebook.parse("{text}\n{suggested.join("\n")}"))
     expect after.wafers.size == before.wafers.size + suggested.size
     expect outside_limits(after) == outside_limits(before)
-    expect lines_under("Fair comparisons", write(after)).size
-      >= lines_under("Fair comparisons that they would add", write(before)).size
+    expect lines_under("Fair comparisons", write(after, no_results)).size
+      >= lines_under("Fair comparisons that they would add", write(before, no_results)).size
   }
 }
 

@@ -1,0 +1,72 @@
+// Reads what was measured on each wafer, or says why its results can't be used. That comes after
+// the wafers have been expanded, so that results have no say in which of them are compared.
+import ./equipment
+import ./expansion { LeftOut, Reason, Wafer }
+import ./notebook { Measurement, Notebook }
+import ./overrides { BadOverride }
+import ./ratio { Ratio }
+import ./records { Record }
+import ./suboptions { Suboption }
+import ./units { Quantity }
+
+// One wafer's results, by the position of their measurement. Each is in its dimension's base unit,
+// and the unit that it was written in isn't kept.
+pub type Amounts = Map<Size, Ratio>
+
+pub data Results {
+  measurements: List<Measurement>,
+  by_wafer: Map<Text, Amounts>,
+  left_out: List<LeftOut>,  // Each has the line of its wafer's first problem.
+}
+
+fn add_amount(edit amounts: Amounts, measurements: [Measurement], given: Suboption) {
+  match given {
+    :unknown(written) => fail BadOverride.unknown_key(written)
+    :known(key, written) => {
+      Measurement { name, unit } = measurements[key]
+      if amounts.has(key) { fail BadOverride.repeated_key(name) }
+      text = written else fail BadOverride.no_value(name)
+      amounts[key] = equipment.amount_for(unit, Quantity.parse(text)) catch reason {
+        fail BadOverride.bad_value(name, text, reason, none)
+      }
+    }
+  }
+}
+
+// Reads one wafer's lines as a single list.
+fn read_lines(measurements: [Measurement], lines: [Record]) -> Amounts {
+  var amounts = Amounts()
+  for line in lines {
+    for given in line.overrides {
+      add_amount(edit amounts, measurements, given) catch problem {
+        fail LeftOut { entry: line.entry, reason: :bad_override(problem) }
+      }
+    }
+
+    if line.has_hidden_overrides {
+      fail LeftOut { entry: line.entry, reason: :hidden_overrides }
+    }
+  }
+
+  amounts
+}
+
+pub fn Results.new(notebook: Notebook, compared: [Wafer]) -> Results {
+  keys = notebook.measurements.map(measurement => copy measurement.name)
+  records = notebook.results.map(entry => Record(entry, keys))
+  names = Set.of(compared.map(wafer => copy wafer.name))
+  var by_wafer = Map<Text, Amounts>(), left_out = List<LeftOut>()
+  for name, lines in records.group_by(record => copy record.entry.name) {
+    if not names.has(name) {
+      left_out.push(LeftOut { entry: lines[0].entry, reason: :not_compared })
+      continue
+    }
+
+    by_wafer[name] = read_lines(notebook.measurements, lines) catch left {
+      left_out.push(left)
+      continue
+    }
+  }
+
+  Results { measurements: notebook.measurements, by_wafer, left_out }
+}
