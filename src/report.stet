@@ -6,7 +6,7 @@ import ./comparisons { Pair }
 import ./equipment { Setting }
 import ./expansion { Experiment, LeftOut, Wafer }
 import ./findings { Findings, Runs }
-import ./results { Results }
+import ./results { Column, Results }
 import ./tangles { Tangle }
 import ./unpaired
 
@@ -120,6 +120,21 @@ fn unpaired_values(experiment: Experiment, runs: Runs) -> List<Text> {
   aligned(rows)
 }
 
+fn results_table(wafers: [Wafer], columns: [Column]) -> List<Text> {
+  if columns.is_empty() { return [] }
+  var rows: List<List<Text>> = [["wafer"]]
+  for wafer in wafers { rows.push([wafer.name]) }
+  for column in columns {
+    rows[0].push(column.measurement.name)
+    for index, wafer in wafers {
+      cell = column.amounts.get(wafer.name).map(amount => column.measurement.unit.write(amount))
+      rows[index + 1].push(cell else "-")
+    }
+  }
+
+  aligned(rows)
+}
+
 // Writes the wafer as a line that can be added to the laboratory's file.
 fn wafer_line(settings: [Setting], proposal: Proposal) -> Text {
   var overrides = List<Text>()
@@ -157,6 +172,7 @@ pub fn write(experiment: Experiment, results: Results) -> Text {
     advice_sections(experiment.settings, Advice(experiment, runs, tangled))
   }
 
+  columns = results.columns()
   compared = experiment.wafers.size.with_noun("wafer", "wafers")
   "{compared} compared, {experiment.wafers_left_out.size.with_commas()} left out\n"
     + section("Left out", left_out(experiment, results))
@@ -166,5 +182,6 @@ pub fn write(experiment: Experiment, results: Results) -> Text {
     + section("Fair comparisons", or_none(fair_comparisons(experiment.settings, runs, runs.pairs)))
     + section("Tangled settings", or_none(tangle_lines))
     + section("Values with no fair comparison", unpaired_values(experiment, runs))
+    + section("Results", results_table(experiment.wafers, columns))
     + advice
 }

@@ -354,3 +354,23 @@ test "it names those that the next one calls tangled, for every three wafers" {
     check_new_tangles(lot)
   }
 }
+
+test "results print exactly, for every compared wafer and each measurement that has one" {
+  report = report_on("""
+    setting power: 0 .. 600 W
+    measure index
+    measure depth: nm
+    measure base: Torr
+    recipe r: power=300W
+    wafer W1 = r
+    wafer W2 = r
+    wafer W3 = r
+    wafer W4 = r: power=?
+    result W2: base=10Pa, index=1.4600001
+    result W1: base=20mTorr
+    result W3: depth=5nm, index=?
+    result W4: depth=5nm
+    """)
+  expect lines_under("Results", report)
+    == ["wafer index base", "W1 - 0.02 Torr", "W2 1.4600001 10 Pa", "W3 - -"]
+}

@@ -70,3 +70,21 @@ pub fn Results.new(notebook: Notebook, compared: [Wafer]) -> Results {
 
   Results { measurements: notebook.measurements, by_wafer, left_out }
 }
+
+// One measurement's results, by the name of their wafer.
+pub data Column { measurement: Measurement, amounts: Map<Text, Ratio> }
+
+// Returns the measurements that have a usable result, in file order.
+pub fn Results.columns(self) -> List<Column> {
+  var columns = List<Column>()
+  for key, measurement in @measurements {
+    var amounts = Map<Text, Ratio>()
+    for name, given in @by_wafer {
+      if given.get(key) is some(amount) { amounts[name] = amount }
+    }
+
+    if not amounts.is_empty() { columns.push(Column { measurement, amounts }) }
+  }
+
+  columns
+}
