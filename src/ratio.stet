@@ -7,6 +7,8 @@ part proofs/ratio
 // A number is expanded in full, so without a limit a few bytes could ask for gigabytes.
 const max_exponent = 999
 
+const significant_digits = 4  // Those that a rounded number keeps.
+
 // It's always in lowest terms, which is why `==` compares values (`equals_by_value`).
 pub type Ratio { pub readonly numerator: Integer, pub readonly denominator: Nat }
   where not denominator.is_zero()
@@ -110,6 +112,8 @@ pub fn Ratio.mul(self, other: Ratio) -> Ratio {
   reduced(@numerator.mul(other.numerator), @denominator.mul(other.denominator))
 }
 
+pub fn Ratio.squared(self) -> Ratio { @mul(self) }
+
 pub fn Ratio.div(self, other: Ratio) -> Ratio {
   require not other.numerator.is_zero()
   claim result.equals(@top() * other.bottom(), @bottom() * other.top())
@@ -125,6 +129,38 @@ pub fn Ratio.is_at_most(self, other: Ratio) -> Bool {
 }
 
 fn power_of_ten(exponent: Size) -> Nat { Nat.from_u64(10).pow(exponent) }
+
+// Enough decimal places to reach the first digit that rounding drops from this number, or from its
+// square root. Unless it's zero, each is at least one over the denominator, which has at most one
+// digit for every three bits.
+fn Ratio.places_for_rounding(self) -> Size {
+  @denominator.bit_length().ceil_div(3) + significant_digits
+}
+
+// Rounds a number that was cut off at `places` decimal places. A half goes the same way as anything
+// above it, so the digits that were cut off can't matter.
+fn round_cut_off(is_negative: Bool, digits: Nat, places: Size) -> Ratio {
+  if digits.is_zero() { return Ratio(0) }
+  step = power_of_ten(digits.decimal().size - significant_digits)
+  magnitude = divide(digits.add(step.shr(1)), step).quotient.mul(step)
+  reduced(Integer.from_sign_and_magnitude(is_negative, magnitude), power_of_ten(places))
+}
+
+// Rounds to four significant digits, with halves away from zero.
+pub fn Ratio.rounded(self) -> Ratio {
+  places = @places_for_rounding()
+  scaled = divide(@numerator.magnitude.mul(power_of_ten(places)), @denominator).quotient
+  round_cut_off(@numerator.negative, scaled, places)
+}
+
+// The square root, rounded in the same way.
+pub fn Ratio.rounded_root(self) -> Ratio {
+  require not @numerator.negative
+
+  places = @places_for_rounding()
+  scaled = divide(@numerator.magnitude.mul(power_of_ten(2 * places)), @denominator).quotient
+  round_cut_off(false, scaled.sqrt(), places)
+}
 
 // Reads a number such as 12, -0.5, .5 or 1.5e15.
 pub fn Ratio.parse(text: Str) -> Ratio? {

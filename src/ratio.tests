@@ -48,3 +48,38 @@ test "a number beyond the largest exponent is written in full" {
   number = Ratio.parse(each("1000e999", "0.001e-999")) else panic("that's a number")
   expect Ratio.parse(number.decimal() else "") == number
 }
+
+fn number_of(text: Str) -> Ratio { Ratio.parse(text) else panic("that's a number") }
+fn rounded_text(text: Str) -> Text? { number_of(text).rounded().decimal() }
+
+test rounded_text {
+  "0"                       => "0"
+  "1"                       => "1"
+  "21.5001"                 => "21.5"
+  "12.345"                  => "12.35"
+  "-12.345"                 => "-12.35"
+  "12.34499999999999999999" => "12.34"
+  "9999.5"                  => "10000"
+  "123456"                  => "123500"
+  "0.00099995"              => "0.001"
+  "1.2345e999"              => "1.235e999"
+  "-1.2345e-999"            => "-1.235e-999"
+}
+
+expect Ratio(-2, 3).rounded().decimal() == "-0.6667"
+expect Ratio(1, 7).rounded().decimal() == "0.1429"
+expect Ratio(0).rounded_root().decimal() == "0"
+expect Ratio(2).rounded_root().decimal() == "1.414"
+expect Ratio(1, 3).rounded_root().decimal() == "0.5774"
+
+type FourDigits = Int where 1000 <= it <= 9999
+
+test "a number or a root rounds up from exactly a half" (digits: FourDigits, exponent: i8) {
+  endings = [("", 0), ("4999999999999999999999", 0), ("5", 1), ("9999999999999999999999", 1)]
+  for (ending, carry) in endings {
+    (exact, expected) = ("{digits}.{ending}e{exponent}", "{digits + carry}e{exponent}")
+    expect number_of(exact).rounded() == number_of(expected)
+    expect number_of("-{exact}").rounded() == number_of("-{expected}")
+    expect number_of(exact).squared().rounded_root() == number_of(expected)
+  }
+}

@@ -187,10 +187,12 @@ pub proof fn amounts_compare_exactly(a: Ratio, a_unit: Unit, b: Ratio, b_unit: U
   a_unit.amount_of(a).equals_by_value(b_unit.amount_of(b))
 }
 
-fn Unit.write_exactly(self, amount: Ratio) -> Text? {
-  number = try amount.sub(@zero).div(@size).decimal()
+fn Unit.write_reading(self, reading: Ratio) -> Text? {
+  number = try reading.decimal()
   if @symbol.is_empty() { number } else { "{number} {@symbol}" }
 }
+
+fn Unit.write_exactly(self, amount: Ratio) -> Text? { @write_reading(amount.sub(@zero).div(@size)) }
 
 // Writes an amount that was read in this unit's dimension. Nothing is rounded, so it's written in
 // another unit if its digits would never end in this one, as those of 10 Pa wouldn't in Torr.
@@ -201,4 +203,15 @@ pub fn Unit.write(self, amount: Ratio) -> Text {
   }
 
   panic("an amount is a decimal in the unit that it was read in")
+}
+
+// Writes the difference of two amounts, rounded. The scale's zero plays no part, so 5 K is 9 °F.
+pub fn Unit.write_difference(self, difference: Ratio) -> Text {
+  @write_reading(difference.div(@size).rounded()) else panic("a rounded number is a decimal")
+}
+
+// The same for a difference that's given by its square, as a standard deviation is by its variance.
+pub fn Unit.write_root(self, square: Ratio) -> Text {
+  @write_reading(square.div(@size.squared()).rounded_root())
+    else panic("a rounded number is a decimal")
 }

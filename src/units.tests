@@ -127,3 +127,19 @@ test "a unit is printed under another spelling only if that means the same" {
 
   expect renamings.filter(renaming => not safe_renamings.words().has(renaming)) == []
 }
+
+test "a difference is converted by its unit's size alone, and only then rounded" {
+  (symbol, expected) = each(
+    ("K", "5 K"),
+    ("C", "5 °C"),
+    ("F", "9 °F"),
+    ("Å", "50 Å"),
+    ("mTorr", "37.5 mTorr"),
+    ("min", "0.08333 min"),
+    ("m", "5e-9 m"),
+    ("", "5"),
+  )
+  unit = Unit.named(symbol) else panic("that's a unit")
+  expect unit.write_difference(Ratio(5)) == expected
+  expect unit.write_root(Ratio(25)) == expected
+}
