@@ -145,6 +145,18 @@ pub fn Setting.write(self, value: Value) -> Text {
   }
 }
 
+// Whether `a` ranks no higher than `b`. Choices rank as they're listed, below any other value.
+pub fn Setting.is_in_order(self, a: Value, b: Value) -> Bool {
+  if @limits is :one_of(choices)
+      and choices.first_where(listed => listed.value == a or listed.value == b) is some(first) {
+    return first.value == a
+  }
+
+  :amount(low) = a else panic("a word is one of the choices")
+  :amount(high) = b else panic("a word is one of the choices")
+  low.is_at_most(high)
+}
+
 // Writes the range's two ends, or each of the choices.
 pub fn Setting.stated_texts(self) -> List<Text> {
   match @limits {

@@ -91,7 +91,7 @@ pub fn Ratio.new(numerator: Int, denominator: u64 = 1) -> Ratio {
   reduced(Integer.from_int(numerator), Nat.from_u64(denominator))
 }
 
-fn times(a: Integer, b: Nat) -> Integer { a.mul(b.to_integer()) }
+fn times(a: Integer, b: Nat) -> Integer { a.mul((copy b).to_integer()) }
 
 pub fn Ratio.add(self, other: Ratio) -> Ratio {
   claim result.equals(@top() * other.bottom() + other.top() * @bottom(), @bottom() * other.bottom())

@@ -3,11 +3,13 @@ import printf
 import unicode
 import ./advice { Advice, Proposal }
 import ./comparisons { Pair }
+import ./effects { Effects }
 import ./equipment { Setting }
 import ./expansion { Experiment, LeftOut, Wafer }
 import ./findings { Findings, Runs }
 import ./results { Column, Results }
 import ./tangles { Tangle }
+import ./units { Unit }
 import ./unpaired
 
 fn wafer_names(wafers: [Wafer]) -> Text { wafers.map(wafer => copy wafer.name).join(", ") }
@@ -79,14 +81,19 @@ fn repeats(runs: Runs) -> List<Text> {
   runs.wafers.filter(wafers => wafers.size > 1).map(wafers => wafer_names(wafers))
 }
 
+// The setting, its two values with `between` them, and the wafers on each side.
+fn pair_cells(settings: [Setting], runs: Runs, pair: Pair, between: Str) -> List<Text> {
+  setting = settings[pair.setting]
+  first = setting.write(runs.rows[pair.first][pair.setting])
+  second = setting.write(runs.rows[pair.second][pair.setting])
+  names = "{wafer_names(runs.wafers[pair.first])} vs {wafer_names(runs.wafers[pair.second])}"
+  [setting.name, "{first} {between} {second}", names]
+}
+
+fn in_printed_order(pairs: [Pair]) -> List<Pair> { pairs.sorted_by(pair => pair.setting) }
+
 fn fair_comparisons(settings: [Setting], runs: Runs, pairs: [Pair]) -> List<Text> {
-  aligned(pairs.sorted_by(pair => pair.setting).map(pair => {
-    setting = settings[pair.setting]
-    first = setting.write(runs.rows[pair.first][pair.setting])
-    second = setting.write(runs.rows[pair.second][pair.setting])
-    names = "{wafer_names(runs.wafers[pair.first])} vs {wafer_names(runs.wafers[pair.second])}"
-    [setting.name, "{first} vs {second}", names]
-  }))
+  aligned(in_printed_order(pairs).map(pair => pair_cells(settings, runs, pair, "vs")))
 }
 
 // Joins the settings' names as in "temp, time and gas".
@@ -133,6 +140,28 @@ fn results_table(wafers: [Wafer], columns: [Column]) -> List<Text> {
   }
 
   aligned(rows)
+}
+
+fn change_cells(unit: Unit, effects: Effects, pair: Pair) -> List<Text> {
+  change = effects.change(pair)
+  plus = if change.numerator.sign() > 0 { "+" } else { "" }
+  ["{plus}{unit.write_difference(change)}"]
+}
+
+fn effects_section(experiment: Experiment, runs: Runs, column: Column) -> Text {
+  settings = experiment.settings
+  unit = column.measurement.unit
+  effects = Effects(experiment, runs, column.amounts)
+  var lines = aligned(in_printed_order(effects.runs.pairs).map(pair => {
+    pair_cells(settings, effects.runs, pair, "to") + change_cells(unit, effects, pair)
+  }))
+
+  if not effects.unknown.is_empty() {
+    names = effects.unknown.map(at => copy settings[at].name)
+    lines.push("Effect unknown for: {names.join(", ")}")
+  }
+
+  section("Effects on {column.measurement.name}", lines)
 }
 
 // Writes the wafer as a line that can be added to the laboratory's file.
@@ -183,5 +212,6 @@ pub fn write(experiment: Experiment, results: Results) -> Text {
     + section("Tangled settings", or_none(tangle_lines))
     + section("Values with no fair comparison", unpaired_values(experiment, runs))
     + section("Results", results_table(experiment.wafers, columns))
+    + columns.map(column => effects_section(experiment, runs, column)).join("")
     + advice
 }

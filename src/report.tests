@@ -374,3 +374,24 @@ test "results print exactly, for every compared wafer and each measurement that 
   expect lines_under("Results", report)
     == ["wafer index base", "W1 - 0.02 Torr", "W2 1.4600001 10 Pa", "W3 - -"]
 }
+
+test "an effect goes from the lower value to the higher, between the means of measured wafers" {
+  report = report_on("""
+    setting gas: Ar | N2
+    setting power: 0 .. 600 W
+    setting tool: A | B
+    measure peak: F
+    recipe r: gas=Ar, power=400W, tool=A
+    wafer W1 = r
+    wafer W2 = r
+    wafer W3 = r
+    wafer W4 = r: power=300W
+    wafer W5 = r: gas=N2
+    result W2: peak=105C
+    result W3: peak=221F
+    result W4: peak=373.15K
+    """)
+  lines = lines_under("Effects on peak", report)
+  expect lines.first() == "power 300 W to 400 W W4 vs W2, W3 +9 °F"
+  expect lines.last() == "Effect unknown for: gas"
+}
