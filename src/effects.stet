@@ -5,12 +5,13 @@ import ./equipment { Setting }
 import ./expansion { Experiment, Row }
 import ./findings { Runs }
 import ./ratio { Ratio }
-import ./statistics
+import ./statistics { Margin, Noise }
 import ./tangles
 
 pub data Effects {
   runs: Runs,           // With only the measured wafers, and a pair for each effect.
   means: List<Ratio?>,  // One for each run, which is none if it wasn't measured.
+  noise: Noise?,
   unknown: List<Size>,  // The settings that vary but have no pair here.
 }
 
@@ -34,11 +35,17 @@ pub fn Effects.new(experiment: Experiment, all_runs: Runs, amounts: Map<Text, Ra
   samples = runs.wafers.map(run => run.filter_map(wafer => copy amounts.get(wafer.name)))
   positions = List.filled_by(experiment.settings.size, at => Size(at))
   unknown = positions.filter(at => tangles.varies_with_no_pair(runs.rows, runs.pairs, at))
-  Effects { runs, means: samples.map(sample => statistics.mean(sample)), unknown }
+  means = samples.map(sample => statistics.mean(sample))
+  Effects { runs, means, noise: Noise.pooled(samples), unknown }
 }
 
 pub fn Effects.change(self, pair: Pair) -> Ratio {
   first = @means[pair.first] else panic("both sides of an effect were measured")
   second = @means[pair.second] else panic("both sides of an effect were measured")
   second.sub(first)
+}
+
+// Returns none if the noise is unknown.
+pub fn Effects.margin(self, pair: Pair) -> Margin? {
+  (try @noise).margin(@runs.wafers[pair.first].size, @runs.wafers[pair.second].size)
 }

@@ -8,6 +8,7 @@ import ./equipment { Setting }
 import ./expansion { Experiment, LeftOut, Wafer }
 import ./findings { Findings, Runs }
 import ./results { Column, Results }
+import ./statistics { Noise }
 import ./tangles { Tangle }
 import ./units { Unit }
 import ./unpaired
@@ -145,7 +146,15 @@ fn results_table(wafers: [Wafer], columns: [Column]) -> List<Text> {
 fn change_cells(unit: Unit, effects: Effects, pair: Pair) -> List<Text> {
   change = effects.change(pair)
   plus = if change.numerator.sign() > 0 { "+" } else { "" }
-  ["{plus}{unit.write_difference(change)}"]
+  signed = "{plus}{unit.write_difference(change)}"
+  margin = effects.margin(pair) else return [signed]
+  verdict = if margin.is_exceeded_by(change) { "beyond noise" } else { "within noise" }
+  [signed, "± {unit.write_root(margin.square)}", verdict]
+}
+
+fn noise_text(unit: Unit, noise: Noise?) -> Text {
+  known = noise else return "unknown"
+  "{unit.write_root(known.variance)} (standard deviation, df {known.df})"
 }
 
 fn effects_section(experiment: Experiment, runs: Runs, column: Column) -> Text {
@@ -156,6 +165,7 @@ fn effects_section(experiment: Experiment, runs: Runs, column: Column) -> Text {
     pair_cells(settings, effects.runs, pair, "to") + change_cells(unit, effects, pair)
   }))
 
+  lines.push("Noise among repeats: {noise_text(unit, effects.noise)}")
   if not effects.unknown.is_empty() {
     names = effects.unknown.map(at => copy settings[at].name)
     lines.push("Effect unknown for: {names.join(", ")}")
