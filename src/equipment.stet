@@ -126,6 +126,9 @@ pub fn Setting.read(self, text: Str) -> Value {
 
 // Returns the quantity's amount in the base unit, so long as it converts to `unit`.
 pub fn amount_for(unit: Unit, parsed: Quantity?) -> Ratio {
+  claim succeeds == (parsed is some(given) and given.unit.dimension == unit.dimension)
+  claim if succeeds { parsed is some(given) and result == given.amount }
+
   quantity = parsed else fail BadValue.not_a_number
   if quantity.unit.dimension == unit.dimension { return quantity.amount }
   if quantity.is_bare() { fail BadValue.no_unit }

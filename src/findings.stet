@@ -24,7 +24,7 @@ pub spec fn Runs.group(self, wafers: [Wafer]) -> Bool {
 }
 
 // The report would set `a` against `b` on this pair's line.
-spec fn Runs.shows(self, pair: Pair, a: Wafer, b: Wafer) -> Bool {
+pub spec fn Runs.shows(self, pair: Pair, a: Wafer, b: Wafer) -> Bool {
   pair.first < @wafers.size
     and pair.second < @wafers.size
     and @wafers[pair.first].has(a)

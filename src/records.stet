@@ -30,6 +30,8 @@ fn looks_like_overrides(comment: Str, keys: [Text]) -> Bool {
 }
 
 pub fn Record.new(entry: Entry, keys: [Text]) -> Record {
+  claim result.entry == entry
+
   Record {
     entry,
     overrides: suboptions.split(entry.overrides, keys),

@@ -158,6 +158,8 @@ fn noise_text(unit: Unit, noise: Noise?) -> Text {
 }
 
 fn effects_section(experiment: Experiment, runs: Runs, column: Column) -> Text {
+  proved require runs.group(experiment.wafers), runs.pair_fairly(experiment.wafers)
+
   settings = experiment.settings
   unit = column.measurement.unit
   effects = Effects(experiment, runs, column.amounts)

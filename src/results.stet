@@ -35,6 +35,8 @@ fn add_amount(edit amounts: Amounts, measurements: [Measurement], given: Subopti
 
 // Reads one wafer's lines as a single list.
 fn read_lines(measurements: [Measurement], lines: [Record]) -> Amounts {
+  claim if fails LeftOut(left) { lines.any(line => line.entry == left.entry) }
+
   var amounts = Amounts()
   for line in lines {
     for given in line.overrides {
@@ -52,11 +54,34 @@ fn read_lines(measurements: [Measurement], lines: [Record]) -> Amounts {
 }
 
 pub fn Results.new(notebook: Notebook, compared: [Wafer]) -> Results {
+  claim every name, _ in result.by_wafer { compared.any(wafer => wafer.name == name) }
+
+  // A wafer's results are either used or reported, and never both.
+  claim every entry in notebook.results {
+    result.by_wafer.has(entry.name) != result.left_out.any(left => left.entry.name == entry.name)
+  }
+
   keys = notebook.measurements.map(measurement => copy measurement.name)
   records = notebook.results.map(entry => Record(entry, keys))
+  prove records.map(record => record.entry) == notebook.results
+  groups = records.group_by(record => copy record.entry.name)
+  prove every name, lines in groups {
+    every line in lines { line.entry.name == name }
+  }
+
+  prove every entry in notebook.results { groups.has(entry.name) }
   names = Set.of(compared.map(wafer => copy wafer.name))
   var by_wafer = Map<Text, Amounts>(), left_out = List<LeftOut>()
-  for name, lines in records.group_by(record => copy record.entry.name) {
+  for name, lines in groups {
+    invariant every other: Text {
+      is_reported = left_out.any(left => left.entry.name == other)
+      if groups.has(other) and not _rest.has(other) {
+        by_wafer.has(other) != is_reported
+      } else {
+        not by_wafer.has(other) and not is_reported
+      }
+    }
+
     if not names.has(name) {
       left_out.push(LeftOut { entry: lines[0].entry, reason: :not_compared })
       continue

@@ -52,5 +52,9 @@ pub fn Noise.margin(self, a: Count, b: Count) -> Margin {
 }
 
 pub fn Margin.is_exceeded_by(self, change: Ratio) -> Bool {
+  claim result
+    == (change.top() * change.top() * @square.bottom()
+      > @square.top() * change.bottom() * change.bottom())
+
   not change.squared().is_at_most(@square)
 }
