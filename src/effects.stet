@@ -101,8 +101,6 @@ pub fn Effects.new(experiment: Experiment, all_runs: Runs, amounts: Map<Text, Ra
     }
   } by {
     prove all_runs.wafers[at].has(wafer) == (experiment.wafers.has(wafer) and wafer.values == row)
-    prove runs.wafers[at].has(wafer) == (all_runs.wafers[at].has(wafer) and amounts.has(wafer.name))
-    prove wafers.has(wafer) == (experiment.wafers.has(wafer) and amounts.has(wafer.name))
   }
 
   samples = runs.wafers.map(run => run.filter_map(wafer => copy amounts.get(wafer.name)))

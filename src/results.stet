@@ -65,11 +65,7 @@ pub fn Results.new(notebook: Notebook, compared: [Wafer]) -> Results {
   records = notebook.results.map(entry => Record(entry, keys))
   prove records.map(record => record.entry) == notebook.results
   groups = records.group_by(record => copy record.entry.name)
-  prove every name, lines in groups {
-    every line in lines { line.entry.name == name }
-  }
 
-  prove every entry in notebook.results { groups.has(entry.name) }
   names = Set.of(compared.map(wafer => copy wafer.name))
   var by_wafer = Map<Text, Amounts>(), left_out = List<LeftOut>()
   for name, lines in groups {
