@@ -48,3 +48,39 @@ test "a wafer that isn't compared is reported once, at its first result line" {
   expect outcome("result W1: index=2\nresult {name}\nresult {name}: depth")
     == "W1 index=2; 2: there's no compared wafer of that name"
 }
+
+// An item of a result's list, with the amount that it stands for. Unreadable ones have none.
+table Item    | text: Str      | key: Size | amount: Int? {
+  depth       | "depth=5nm"    | 0         | 5
+  other_depth | "depth = 70 Å" | 0         | 7
+  index       | "index=2"      | 1         | 2
+  no_unit     | "depth=5"      | 0         | none
+}
+
+type Items = List<Item> where it.size <= 2
+type Name = first | second | missing
+type Lines = List<(Name, Items)> where it.size <= 6
+
+test "each wafer's lines are one list, however they're mixed with others" (lines: Lines) {
+  var text = "", usable = Map<Text, Amounts>(), problem_lines = Map<Text, Int>()
+  for at, (wafer, items) in lines {
+    text.add("result {wafer.name}: {items.map(item => item.text).join(", ")}\n")
+    var is_bad = wafer == :missing
+    edit amounts = usable.get_or_insert(wafer.name, Amounts())
+    for item in items {
+      if item.amount is some(amount) and not amounts.has(item.key) {
+        amounts[item.key] = Ratio(amount)
+      } else {
+        is_bad = true
+      }
+    }
+
+    if is_bad and not problem_lines.has(wafer.name) { problem_lines[wafer.name] = at + 1 }
+  }
+
+  usable.retain((name, _) => not problem_lines.has(name))
+  notebook = Notebook.parse("{text}{lot}\nwafer first = r\nwafer second = r")
+  results = Results(notebook, expansion.expand(notebook).wafers)
+  expect results.by_wafer == usable
+  expect results.left_out.map(left => left.entry.line).sorted() == problem_lines.values()
+}

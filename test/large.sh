@@ -31,3 +31,20 @@ test "$(head -n 4 ending | tr -d '\n')" = 'Tangled settings  None.Values with no
 
 # Of the 1,000 values that each of p1, p2 and p3 has, two are now in a fair pair.
 test "$(wc -l < ending)" = $((4 + 3 * 998))
+
+# A repeat of W0 gives a noise of √2 nm, so the margin between two single wafers is 25.42 nm.
+awk 'BEGIN {
+  print "measure depth: nm"
+  print "wafer again = r10000: p0=1Torr, p1=1mTorr, p2=1mTorr, p3=1999mTorr"
+  print "result again: depth=2nm"
+  for (w = 0; w < 2000; w += 2) {
+    printf "result W%d: depth=%dnm\n", w, w
+    printf "result W%d: depth=%de-5um\n", w + 1, w * 100 + (w % 4 ? 2543 : 2542)
+  }
+}' > results
+
+cat lot results | "$PROGRAM" > out
+test "$(grep -c ' +25.43 nm  ± 25.42 nm  beyond noise$' out)" = 500
+test "$(grep -c ' +25.42 nm  ± 25.42 nm  within noise$' out)" = 499
+grep -q ' W0, again vs W1  *+24.42 nm  ± 22.01 nm  beyond noise$' out
+grep -qx '  Effect unknown for: p1, p2, p3' out
