@@ -1,6 +1,6 @@
 # Wafer Experiment Confound Finder
 
-Expands a laboratory's inherited process recipes, and shows which wafers form fair comparisons and which settings always changed together. It then suggests a few extra wafers, within the equipment's limits, that would separate those settings.
+Expands a laboratory's inherited process recipes, and shows which wafers form fair comparisons and which settings always changed together. It then suggests a few extra wafers, within the equipment's limits, that would separate those settings. If the file has measured results, it also shows what each fair comparison did to them.
 
     stet build
     tmp/main examples/oxide.txt
@@ -72,8 +72,8 @@ If a setting was outside its limits on every wafer, the suggestions move it insi
 
 | Exit code | Meaning |
 |-|-|
-| 0 | Every wafer was compared |
-| 1 | The report was printed, but a wafer or a recipe was left out, as above |
+| 0 | Every wafer was compared, and nothing was left out |
+| 1 | The report was printed, but a wafer, a recipe or a result was left out, as above |
 | 2 | The file or one of its lines couldn't be understood, so there's no report |
 | 3 | The report couldn't be written |
 
@@ -89,6 +89,8 @@ On a wafer's or a recipe's line, a comment that has a comma, then a setting's na
 | `recipe NAME: KEY=VALUE, …` | A recipe |
 | `recipe NAME = BASE: KEY=VALUE, …` | A recipe that inherits from another |
 | `wafer NAME = RECIPE: KEY=VALUE, …` | A wafer, whose overrides are optional |
+| `measure NAME: UNIT` | A measurement, whose unit is optional. It can't have a setting's name, or another measurement's |
+| `result WAFER: KEY=VALUE, …` | A wafer's results, with measurements as the keys |
 
 A range's ends share a unit but never an exponent. If the upper end has an exponent, the lower end needs its own exponent or unit, unless it's zero. So `1~5E15 /cm2` stops the run, while `1E15~5E15 /cm2` and `0~5E15 /cm2` are read, and `1 /cm2 ~ 5E15 /cm2` really begins at 1.
 
@@ -111,6 +113,44 @@ A value needs a unit if its limits have one. These convert, and any other unit, 
 | Exposure dose | mJ/cm2, J/cm2, J/m2 |
 | Ramp and film rates | °C/s, °C/min (also with C or K); nm/s, nm/min, Å/s, Å/min |
 | Angle | deg (°) |
+
+## Results and effects
+Add these lines to the example:
+
+```
+measure thickness: nm
+result W01: thickness=1000Å
+result W02: thickness=112nm
+result W03: thickness=0.102um
+result W04: thickness=90nm
+```
+
+Before its suggestions, the report then has:
+
+```
+Results
+  wafer  thickness
+  W01    100 nm
+  W02    112 nm
+  W03    102 nm
+  W04    90 nm
+  W05    -
+
+Effects on thickness
+  power  300 W to 400 W  W01, W03 vs W02  +11 nm  ± 22.01 nm  within noise
+  Noise among repeats: 1.414 nm (standard deviation, df 1)
+  Effect unknown for: temp, pressure, carrier
+```
+
+Results are read as overrides are, with the same units and the same rule on comments, but have no limits. A wafer's result lines count as one list, so each measurement can be given only once. Any problem leaves out all of that wafer's results, and the first is listed under "Left out". The wafer itself is still compared. Results for a wafer that isn't compared are listed there too. A measurement with no usable result isn't printed.
+
+- Each fair comparison that's measured on both sides has a line, which goes from the lower value to the higher. Choices rank as they're listed, below any unlisted value.
+- The change is the second side's mean minus the first's.
+- The noise s is pooled over all groups of repeats, paired or not. Its df adds up each measured group's measured wafers less one, and s² is the sum of squared distances from each group's own mean, divided by df. If df or s is zero, the noise is unknown, and lines end at the change.
+- The margin is t × s × √(1/a + 1/b), for sides with a and b measured wafers. For df 1 to 5, t is 12.71, 4.30, 3.18, 2.78 and 2.57. It's 2.45 from df 6, 2.23 from 10, and 2.09 from 20.
+- A change is beyond noise if its size exceeds the margin before any rounding, even if the two print alike.
+- Changes, margins and noise are differences in the declared unit, rounded to four significant digits, with halves away from zero.
+- "Effect unknown for" names the settings that vary but have no line.
 
 ## What's proved
 The proofs begin once the file has been read and `getsubopt` has split its overrides, and they end with the lists that the report prints. Handing one step's answer to the next is only tested. The proofs cover the runs that finish, and don't rule out a crash. The numbers are those of the rules in NOTES.md.
@@ -136,6 +176,13 @@ The proofs begin once the file has been read and `getsubopt` has split its overr
 - A setting is listed as one that they would tangle exactly when it isn't tangled now, but would be once they had all been run. So any setting that's then tangled was on that list, or on the list of those that no wafer can separate. The order of the lines is only tested.
 - The comparisons that they would add are exactly the fair pairs that the tangled settings would then have.
 
+**Results and effects (10, 12)**
+- Each wafer that a result line names has its results either accepted or listed as left out, and never both. Only a compared wafer's are accepted. Which of the two happens to a compared wafer's, and putting each result under its measurement, are only tested.
+- Under a measurement, two wafers are set against each other exactly when both have a result for it and they differ in just the setting that's named. Each side has exactly the measured wafers with its full settings.
+- A setting's effect is called unknown exactly when it varies among the compared wafers and has no such line.
+- Once a result's number and unit have been read, it converts exactly when the unit is of its measurement's kind, and then gives just its exact amount. That the whole report is the same in any units is only tested.
+- Comparing a change with its margin rounds nothing. Working out the change, the noise and the margin, and which side comes first, are only tested.
+
 ## What's checked as it runs
 The program stops if the C code names a key that doesn't exist, or if a wafer or a recipe doesn't have one place for each setting. Only a bug could cause either.
 
@@ -146,5 +193,7 @@ The program stops if the C code names a key that doesn't exist, or if a wafer or
 - Printing. The printed pairs, repeats, tangles, values with no fair comparison and warnings, and which wafers are left out, are compared with a plain model's on generated files. So are the tangles and those values for every way that three wafers can differ in four settings.
 - That a suggested wafer's printed line reads back as that wafer. The lines are pasted back into generated files that have units, inherited recipes and values outside the limits, and into files with odd names, units and choices. On the generated files, the next report has to call tangled just the settings that the first one warned of.
 - That the suggestions take at most one wafer for each tangled setting, if the recorded wafers are within the limits. They aren't always the fewest possible.
+- The printed effects, with their order, changes, margins, noise and verdicts, are compared with a plain model's on generated files. So is gathering a wafer's result lines into one list. Rounding is tried on each side of a half.
+- That results, readable or not, change nothing else in the report (11), and that writing them in other units changes nothing at all (12). Both are tried on generated files.
 
-Every two wafers are compared, so the time grows with the square of their number. With 30 settings, 1,000 wafers take under a second and 5,000 about 10 s. Each fair pair has a line, so 2,000 wafers that all differ in just one setting print 2 million lines, and need about 650 MB.
+Every two wafers are compared, so the time grows with the square of their number. With 30 settings, 1,000 wafers take under a second and 5,000 about 10 s. Each fair pair has a line, so 2,000 wafers that all differ in just one setting print 2 million lines, and need about 650 MB. A measurement on all of them adds as many lines again, which takes about six times as long and 1.1 GB.
