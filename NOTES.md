@@ -1,7 +1,8 @@
 # Notes
 
 ## Open questions
-None.
+- Should a suggested wafer's line be in its settings' units too? Values are to print that way "throughout the report", but the line is run and pasted back. Rounded, a limit of 120 Pa would be 900.1 mTorr, which is outside it (rule 6), and 20 Pa would be 150 mTorr, which no longer matches the wafer that it's meant to pair with (rule 7). So the line stays exact.
+- Should different values that round alike be marked, or get more digits? For now, a fair pair of 20 Pa and 150 mTorr reads `150 mTorr vs 150 mTorr`, and a value just over a limit can print as that limit does. Rule 2 is taken to be about comparing, which rounds nothing.
 
 ## Rules that must always hold
 1. Two wafers are called a fair pair only if their full settings differ in exactly one place, and no such pair is missed.
@@ -16,6 +17,8 @@ None.
 10. An effect is credited to a setting only from wafers that differ in just that setting, and no such measured pair is missed.
 11. Results never change which wafers are compared, paired or suggested.
 12. The units in which I write results never change an effect or a verdict.
+13. A printed value is the one that I wrote, converted, and is right to at least four significant digits.
+14. A value whose digits end in its setting's or measurement's unit is printed in full in that unit, unless it's a choice, which is printed as it's listed.
 
 ## Other rules
 - A fractional factorial design counts as tangled, though a regression could separate its factors if their effects add up.
@@ -33,7 +36,8 @@ None.
 - A temperature in the file, even a result, is a point on its scale and never a difference, so 5 K isn't 5 °C.
 - 도, C and F convert as temperatures. A tilt whose limits are in 도 is compared and printed in 도, but a wafer that gives it in ° is left out, and so is the reverse. C and F are printed as °C and °F, even if they stood for coulombs or farads.
 - A number's exponent is at most 999 either way, since it's expanded exactly. Numbers have no thousands separators. In a quantity, a typeset minus or a dash reads as `-`.
-- A choice is printed just as the limits list it, with any unit that it shares. Any other value is printed in the unit of its limits, unless its digits would never end there. Then it's printed in a unit in which they do.
+- A choice is printed just as the limits list it, with any unit that it shares.
+- In a suggested wafer's line, a value whose digits would never end in its setting's unit is printed in a unit in which they do, which may not be the one that was written. So with limits in mTorr, 0.2 mbar is suggested as 20 Pa.
 - A line ends at LF, CR LF, CR or any other of Unicode's line breaks, such as a word processor's, and so does a comment.
 - Full-width letters, digits and punctuation read as ASCII, and decomposed Hangul reads as composed.
 - Bytes that aren't UTF-8 are ignored in a comment, make an override, a measured value or a base's name unreadable, and stop the run anywhere else.
