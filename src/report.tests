@@ -221,6 +221,40 @@ test "a suggestion overrides a value of its recipe that's outside the limits" {
   ]
 }
 
+// Returns the lines that are suggested for the lot, and the report once they're pasted into it.
+fn pasted_back(lot: Str) -> (List<Text>, Text) {
+  suggested = lines_under("Suggested wafers", report_on(lot))
+  (suggested, report_on("{lot}\n{suggested.join("\n")}"))
+}
+
+// At 150 mTorr, S1 would differ from W1 in both settings.
+test "a suggested value isn't rounded away from the wafer that it pairs with" {
+  (suggested, second_report) = pasted_back("""
+    setting temp: 200 .. 450 C
+    setting pressure: 10 .. 5000 mTorr
+    recipe r: temp=350C, pressure=100mTorr
+    wafer W1 = r: pressure=0.2mbar
+    wafer W2 = r: temp=400C
+    """)
+  expect lines_under("Tangled settings", second_report) == []
+  expect suggested == ["wafer S1 = r: temp=400 °C, pressure=20 Pa"]
+}
+
+// 900.1 mTorr is more than 120 Pa.
+test "a suggested value isn't rounded past its limit" {
+  (suggested, second_report) = pasted_back("""
+    setting temp: 200 .. 450 C
+    setting pressure: 5 mTorr .. 120 Pa
+    recipe r: temp=350C, pressure=1Torr
+    wafer W1 = r
+    wafer W2 = r: temp=400C, pressure=2Torr
+    """)
+  warnings = lines_under("Outside the limits, but still compared", second_report)
+  expect warnings.map(line => copy line.cut(':').0) == ["W1", "W2"]
+  expect suggested
+    == ["wafer S1 = r: temp=400 °C, pressure=120 Pa", "wafer S2 = r: pressure=120 Pa"]
+}
+
 // Pieces of text that mean something to the file's reader, or that printing changes.
 const odd_pieces: List<Text> = [
   "",
