@@ -135,8 +135,7 @@ pub fn amount_for(unit: Unit, parsed: Quantity?) -> Ratio {
   fail BadValue.wrong_unit
 }
 
-// Writes one of this setting's values, so that `read` gives it back.
-pub fn Setting.write(self, value: Value) -> Text {
+fn Setting.write_with(self, value: Value, write_amount: fn(Unit, Ratio) -> Text) -> Text {
   if @limits is :one_of(choices)
       and choices.first_where(listed => listed.value == value) is some(choice) {
     return choice.text
@@ -144,8 +143,18 @@ pub fn Setting.write(self, value: Value) -> Text {
 
   match value {
     :word(word) => word
-    :amount(amount) => (@unit else panic("a setting with an amount has a unit")).write(amount)
+    :amount(amount) => write_amount(@unit else panic("a setting with an amount has a unit"), amount)
   }
+}
+
+// Writes a choice as it's listed, and any other value in this setting's unit, which may round it.
+pub fn Setting.write(self, value: Value) -> Text {
+  @write_with(value, (unit, amount) => unit.write(amount))
+}
+
+// Writes one of this setting's values, so that `read` gives it back.
+pub fn Setting.write_exactly(self, value: Value) -> Text {
+  @write_with(value, (unit, amount) => unit.write_exactly(amount))
 }
 
 // Whether `a` ranks no higher than `b`. Choices rank as they're listed, below any other value.

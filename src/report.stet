@@ -176,12 +176,13 @@ fn effects_section(experiment: Experiment, runs: Runs, column: Column) -> Text {
   section("Effects on {column.measurement.name}", lines)
 }
 
-// Writes the wafer as a line that can be added to the laboratory's file.
+// Writes the wafer as a line that can be added to the laboratory's file. A rounded value would make
+// it a different wafer, which could be outside the limits or have no fair pair.
 fn wafer_line(settings: [Setting], proposal: Proposal) -> Text {
   var overrides = List<Text>()
   for at, setting in settings {
     if proposal.overrides[at] is some(value) {
-      overrides.push("{setting.name}={setting.write(value)}")
+      overrides.push("{setting.name}={setting.write_exactly(value)}")
     }
   }
 

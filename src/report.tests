@@ -318,8 +318,8 @@ test "settings that were always outside the limits are tangled by the move insid
 
 // How the report prints each of the four levels.
 table level_texts(kind: Kind) -> Str {
-  :temperature => "150 °C;200 °C;700 °F;500 °C"
-  :pressure    => "20 mTorr;10 Pa;1 mTorr;760000 mTorr"
+  :temperature => "150 °C;200 °C;371.1 °C;500 °C"
+  :pressure    => "20 mTorr;75.01 mTorr;1 mTorr;760000 mTorr"
   :gas         => "Ar;N2;산소;O2=5%"
   :frequency   => "off;2000 kHz;400 kHz;0.001 kHz"
   :pinned      => "90 s;60 s;120 s;3600 s"
@@ -389,7 +389,7 @@ test "it names those that the next one calls tangled, for every three wafers" {
   }
 }
 
-test "results print exactly, for every compared wafer and each measurement that has one" {
+test "results print for every compared wafer and each measurement that has one" {
   report = report_on("""
     setting power: 0 .. 600 W
     measure index
@@ -406,7 +406,7 @@ test "results print exactly, for every compared wafer and each measurement that 
     result W4: depth=5nm
     """)
   expect lines_under("Results", report)
-    == ["wafer index base", "W1 - 0.02 Torr", "W2 1.4600001 10 Pa", "W3 - -"]
+    == ["wafer index base", "W1 - 0.02 Torr", "W2 1.4600001 0.07501 Torr", "W3 - -"]
 }
 
 test "an effect goes from the lower value to the higher, between the means of measured wafers" {

@@ -187,19 +187,32 @@ pub proof fn amounts_compare_exactly(a: Ratio, a_unit: Unit, b: Ratio, b_unit: U
   a_unit.amount_of(a).equals_by_value(b_unit.amount_of(b))
 }
 
+fn Unit.reading_of(self, amount: Ratio) -> Ratio { amount.sub(@zero).div(@size) }
+
 fn Unit.write_reading(self, reading: Ratio) -> Text? {
   number = try reading.decimal()
   if @symbol.is_empty() { number } else { "{number} {@symbol}" }
 }
 
-fn Unit.write_exactly(self, amount: Ratio) -> Text? { @write_reading(amount.sub(@zero).div(@size)) }
+fn Unit.write_in_full(self, amount: Ratio) -> Text? { @write_reading(@reading_of(amount)) }
 
-// Writes an amount that was read in this unit's dimension. Nothing is rounded, so it's written in
-// another unit if its digits would never end in this one, as those of 10 Pa wouldn't in Torr.
+fn Unit.write_rounded(self, reading: Ratio) -> Text {
+  @write_reading(reading.rounded()) else panic("a rounded number is a decimal")
+}
+
+// Writes an amount in this unit. It's rounded only if its digits would never end, as those of 10 Pa
+// wouldn't in Torr.
 pub fn Unit.write(self, amount: Ratio) -> Text {
-  if @write_exactly(amount) is some(text) { return text }
+  reading = @reading_of(amount)
+  @write_reading(reading) else @write_rounded(reading)
+}
+
+// Writes an amount that was read in this unit's dimension, so that it reads back the same. That
+// takes another unit where `write` would round.
+pub fn Unit.write_exactly(self, amount: Ratio) -> Text {
+  if @write_in_full(amount) is some(text) { return text }
   for unit in known_units {
-    if unit.dimension == @dimension and unit.write_exactly(amount) is some(text) { return text }
+    if unit.dimension == @dimension and unit.write_in_full(amount) is some(text) { return text }
   }
 
   panic("an amount is a decimal in the unit that it was read in")
@@ -207,7 +220,7 @@ pub fn Unit.write(self, amount: Ratio) -> Text {
 
 // Writes the difference of two amounts, rounded. The scale's zero plays no part, so 5 K is 9 °F.
 pub fn Unit.write_difference(self, difference: Ratio) -> Text {
-  @write_reading(difference.div(@size).rounded()) else panic("a rounded number is a decimal")
+  @write_rounded(difference.div(@size))
 }
 
 // The same for a difference that's given by its square, as a standard deviation is by its variance.

@@ -77,20 +77,37 @@ fn written_in(unit: Str, text: Str) -> Text {
 }
 
 test written_in {
+  "mTorr", "0.02 Torr"     => "20 mTorr"
+  "mTorr", "1.234567 Torr" => "1234.567 mTorr"
+  "mTorr", "10 Pa"         => "75.01 mTorr"
+  "mTorr", "20 Pa"         => "150 mTorr"
+  "Torr", "0.0001 Pa"      => "7.501e-7 Torr"
+  "C", "100 F"             => "37.78 °C"
+  "C", "31.99999 F"        => "-5.556e-6 °C"
+  "min", "90 s"            => "1.5 min"
+  "min", "100 s"           => "1.667 min"
+  "min", "599.99 s"        => "10 min"
+  "rpm", "3e3rpm"          => "3000 rpm"
+  "", "7.0"                => "7"
+}
+
+fn written_exactly(unit: Str, text: Str) -> Text {
+  quantity("1 {unit}").unit.write_exactly(quantity(text).amount)
+}
+
+test written_exactly {
   "mTorr", "0.02 Torr" => "20 mTorr"
   "mTorr", "10 Pa"     => "10 Pa"
   "C", "100 F"         => "100 °F"
   "min", "90 s"        => "1.5 min"
   "min", "100 s"       => "100 s"
-  "rpm", "3e3rpm"      => "3000 rpm"
-  "", "7.0"            => "7"
 }
 
-test "what's written reads back as the same amount" (digits: i16, exponent: i8) {
+test "what's written exactly reads back as the same amount" (digits: i16, exponent: i8) {
   for source in known_units {
     amount = quantity("{digits}e{exponent / 8} {source.symbol}").amount
     for target in known_units.filter(unit => unit.dimension == source.dimension) {
-      expect quantity(target.write(amount)).amount == amount
+      expect quantity(target.write_exactly(amount)).amount == amount
     }
   }
 }
