@@ -112,6 +112,50 @@ test "what's written exactly reads back as the same amount" (digits: i16, expone
   }
 }
 
+// The digits end just if the denominator is made of twos and fives.
+fn has_last_digit(number: Ratio) -> Bool {
+  next = number.mul(Ratio(10))
+  if next.denominator != number.denominator { return has_last_digit(next) }
+  number.denominator == Ratio(1).denominator
+}
+
+fn size_of(number: Ratio) -> Ratio { number.mul(Ratio(number.numerator.sign())) }
+
+// What 1 is worth in the fourth significant digit of a number that isn't zero.
+fn fourth_place(number: Ratio) -> Ratio {
+  var place = Ratio(1)
+  while Ratio(10_000).mul(place).is_at_most(size_of(number)) { place = place.mul(Ratio(10)) }
+  while not Ratio(1000).mul(place).is_at_most(size_of(number)) { place = place.div(Ratio(10)) }
+  place
+}
+
+fn check_printing(given: Quantity) {
+  for unit in known_units.filter(known => known.dimension == given.unit.dimension) {
+    text = unit.write(given.amount)
+    expect quantity(text).unit == unit
+
+    exact = given.amount.sub(unit.zero).div(unit.size)
+    if has_last_digit(exact) {
+      expect quantity(text).amount == given.amount
+      expect text == unit.write_exactly(given.amount)
+    } else {
+      (printed, place) = (quantity(text.cut(' ').0).amount, fourth_place(exact))
+      expect printed.div(place).denominator == Ratio(1).denominator
+      expect size_of(printed.sub(exact)).is_at_most(place.div(Ratio(2)))
+    }
+  }
+}
+
+test "an amount prints in full, or else as the nearest four digits" (digits: i32, exponent: i8) {
+  for unit in known_units {
+    check_printing(quantity("{digits}e{exponent / 8} {unit.symbol}"))
+  }
+}
+
+test "the largest and the smallest amounts print as accurately" {
+  check_printing(quantity("{each("9.87654321e999", "-1.23456789e-999")} {each("Pa", "F", "s")}"))
+}
+
 // The minus sign, and the hyphens and dashes that a word processor may put in its place.
 const dashes = "\u{2212}\u{2010}\u{2011}\u{2012}\u{2013}\u{2014}\u{2015}"
 
