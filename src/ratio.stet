@@ -2,7 +2,7 @@
 // in pascals.
 import big { Integer, Nat, NatDivision }
 
-part proofs/ratio
+part proofs/ratio, proofs/rounding
 
 // A number is expanded in full, so without a limit a few bytes could ask for gigabytes.
 const max_exponent = 999
@@ -128,29 +128,58 @@ pub fn Ratio.is_at_most(self, other: Ratio) -> Bool {
   times(@numerator, other.denominator).compare(times(other.numerator, @denominator)) <= 0
 }
 
+spec fn ten_to(exponent: Int) -> Int { big.power(10, exponent) }
+
 fn power_of_ten(exponent: Size) -> Nat { Nat.from_u64(10).pow(exponent) }
 
 // Enough decimal places to reach the first digit that rounding drops from this number, or from its
 // square root. Unless it's zero, each is at least one over the denominator, which has at most one
 // digit for every three bits.
 fn Ratio.places_for_rounding(self) -> Size {
+  claim ten_to(result) >= 10_000 * @bottom()
+
+  proof three_bits_fit_a_digit(@denominator.bit_length())
   @denominator.bit_length().ceil_div(3) + significant_digits
 }
 
 // Rounds a number that was cut off at `places` decimal places. A half goes the same way as anything
 // above it, so the digits that were cut off can't matter.
 fn round_cut_off(is_negative: Bool, digits: Nat, places: Size) -> Ratio {
+  spec size = if digits.value() == 0 { 0 } else { rounded_digits(digits.value()) }
+  claim result.equals(if is_negative { -size } else { size }, ten_to(places))
+
   if digits.is_zero() { return Ratio(0) }
   step = power_of_ten(digits.decimal().size - significant_digits)
   magnitude = divide(digits.add(step.shr(1)), step).quotient.mul(step)
   reduced(Integer.from_sign_and_magnitude(is_negative, magnitude), power_of_ten(places))
 }
 
+spec data Place { up: Int, down: Int }  // A digit there is worth 10^up / 10^down.
+
+// The place is that of the fourth significant digit of `exact`, or a later one, and this number is
+// off by at most a half there.
+spec fn Ratio.is_right_at(self, exact: Ratio, place: Place) -> Bool {
+  error = (@top() * exact.bottom() - exact.top() * @bottom()).abs()
+  place.up >= 0
+    and place.down >= 0
+    and 1000 * ten_to(place.up) * exact.bottom() <= exact.top().abs() * ten_to(place.down)
+    and 2 * error * ten_to(place.down) <= ten_to(place.up) * @bottom() * exact.bottom()
+}
+
+spec fn Ratio.is_right_to_four_digits(self, exact: Ratio) -> Bool {
+  if exact.top() == 0 { return @top() == 0 }
+  any place: Place { @is_right_at(exact, place) }
+}
+
 // Rounds to four significant digits, with halves away from zero.
 pub fn Ratio.rounded(self) -> Ratio {
+  claim result.is_right_to_four_digits(self)
+
   places = @places_for_rounding()
   scaled = divide(@numerator.magnitude.mul(power_of_ten(places)), @denominator).quotient
-  round_cut_off(@numerator.negative, scaled, places)
+  nearest = round_cut_off(@numerator.negative, scaled, places)
+  proof rounding_is_right(self, nearest, scaled.value(), places)
+  nearest
 }
 
 // The square root, rounded in the same way.

@@ -187,7 +187,20 @@ pub proof fn amounts_compare_exactly(a: Ratio, a_unit: Unit, b: Ratio, b_unit: U
   a_unit.amount_of(a).equals_by_value(b_unit.amount_of(b))
 }
 
-fn Unit.reading_of(self, amount: Ratio) -> Ratio { amount.sub(@zero).div(@size) }
+fn Unit.reading_of(self, amount: Ratio) -> Ratio {
+  claim amount.equals(@exact_top(result), @exact_bottom(result))
+
+  scaled = amount.sub(@zero)
+  reading = scaled.div(@size)
+  proof ratio.sum_of_equals(
+    amount,
+    scaled,
+    @zero,
+    reading.top() * @size.top(),
+    reading.bottom() * @size.bottom(),
+  )
+  reading
+}
 
 fn Unit.write_reading(self, reading: Ratio) -> Text? {
   number = try reading.decimal()
