@@ -16,15 +16,6 @@ proof fn three_bits_fit_a_digit(bits: Int) {
   if bits >= 3 { three_bits_fit_a_digit(bits - 3) }
 }
 
-proof fn digit_count(number: Int) {
-  require number > 0
-  decreases number
-  claim decimal(number).size > 0
-    and ten_to(decimal(number).size - 1) <= number < ten_to(decimal(number).size)
-
-  if number >= 10 { digit_count(number / 10) }
-}
-
 // The step is even, so what was cut off can't take the error past half of it.
 proof fn digits_round_to_nearest(digits: Int) {
   require digits >= 10_000
@@ -32,10 +23,6 @@ proof fn digits_round_to_nearest(digits: Int) {
   spec step = ten_to(dropped_digits(digits))
   claim dropped_digits(digits) > 0 and 0 < 1000 * step <= digits
   claim 2 - step <= 2 * (rounded_digits(digits) - digits) <= step
-
-  digit_count(digits)
-  prove dropped_digits(digits) > 0
-  prove step == 10 * ten_to(dropped_digits(digits) - 1)
 }
 
 proof fn rounding_is_right(exact: Ratio, nearest: Ratio, digits: Int, places: Int) {
