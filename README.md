@@ -114,6 +114,18 @@ A value needs a unit if its limits have one. These convert, and any other unit, 
 | Ramp and film rates | °C/s, °C/min (also with C or K); nm/s, nm/min, Å/s, Å/min |
 | Angle | deg (°) |
 
+## How values are printed
+A setting's values are printed in the unit of its limits, or in the first if they have several. A measurement's results are printed in its declared unit.
+
+- A value whose digits end in that unit is printed in full, so 1.234567 Torr is `1234.567 mTorr`.
+- Any other is rounded to four significant digits, with no zeros at the end of its decimals. So 100 s is `1.667 min`, 20 Pa is `150 mTorr`, and 0.0001 Pa is `7.501e-7 Torr`.
+- A range's upper end is printed in the same way, so `5 mTorr ~ 50 Pa` is quoted as `5 mTorr .. 375 mTorr`.
+- A choice is printed just as it's listed, and a quantity that isn't among the choices like any other value.
+- "Left out" quotes an override or a result as it was written.
+- A suggested wafer's line is never rounded, since that could put the wafer outside the limits or lose its fair pair. It has another unit where it needs one, so it says `pressure=20 Pa` where the rest of the report says `150 mTorr`.
+
+Comparisons, limits and effects all use the exact values. So two different values can print alike, as 20 Pa and 150 mTorr do, and a rounded value that you copy into the file isn't the one that it came from.
+
 ## Results and effects
 Add these lines to the example:
 
@@ -183,13 +195,17 @@ The proofs begin once the file has been read and `getsubopt` has split its overr
 - Once a result's number and unit have been read, it converts exactly when the unit is of its measurement's kind, and then gives just its exact amount. That the whole report is the same in any units is only tested.
 - Comparing a change with its margin rounds nothing. Working out the change, the noise and the margin, and which side comes first, are only tested.
 
+**Printed values (13)**
+- Converting a value to the unit in which it's printed rounds nothing, and a value that's then rounded is off by at most a half in its fourth significant digit. Choosing the unit, deciding whether to round, and writing out the digits are only tested.
+
 ## What's checked as it runs
 The program stops if the C code names a key that doesn't exist, or if a wafer or a recipe doesn't have one place for each setting. Only a bug could cause either.
 
 ## What's only tested
 - Reading the file, its numbers and its limits, and the C code. Splitting overrides, reading limits and following chains of recipes from the file's text are each compared with a plain model on generated input, and so are finding the wafers among comments and line endings, and finding the comments that look like overrides.
 - That choices with different digits are told apart or refused, that a bare number has to be written as its choice is, that equal quantities are the same choice, that choices share a unit, and that a choice is printed as it's listed.
-- The table of units. Every spelling of every unit is in a test, as is that a written amount reads back the same.
+- The table of units. Every spelling of every unit is in a test, as is that an amount that's written for a suggestion reads back the same.
+- That a value is printed in full if its digits end in its unit (14), and otherwise as the nearest four digits. Generated amounts are tried between every two units that convert.
 - Printing. The printed pairs, repeats, tangles, values with no fair comparison and warnings, and which wafers are left out, are compared with a plain model's on generated files. So are the tangles and those values for every way that three wafers can differ in four settings.
 - That a suggested wafer's printed line reads back as that wafer. The lines are pasted back into generated files that have units, inherited recipes and values outside the limits, and into files with odd names, units and choices. On the generated files, the next report has to call tangled just the settings that the first one warned of.
 - That the suggestions take at most one wafer for each tangled setting, if the recorded wafers are within the limits. They aren't always the fewest possible.
