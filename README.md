@@ -165,38 +165,49 @@ Results are read as overrides are, with the same units and the same rule on comm
 - "Effect unknown for" names the settings that vary but have no line.
 
 ## What's proved
-The proofs begin once the file has been read and `getsubopt` has split its overrides, and they end with the lists that the report prints. Handing one step's answer to the next is only tested. The proofs cover the runs that finish, and don't rule out a crash. The numbers are those of the rules in NOTES.md.
+The proofs cover the runs that finish, and don't rule out a crash. Every rule below also relies on these jobs, which are only tested:
+
+- Reading the file: its lines, comments, limits and overrides, whether a value is readable, and which number, unit or choice it stands for.
+- The table of units, which gives each unit's kind, size and zero.
+- Handing one step's answer to the next, and writing the report, with its lines in order.
+
+The numbers in the headings are those of the rules in NOTES.md.
 
 **Full settings (3, 4)**
-- A wafer is compared exactly when it has a base recipe, its chain of recipes ends with none missing, every override on the way is readable with no key unknown or repeated in one list, no comment on the way was found to look like overrides, every setting is set, and no other wafer has its name. Every other wafer is listed as left out. Finding those comments, and whether the reason given is the right one, are only tested.
-- Each setting of a compared wafer is its own override, or else that of the nearest recipe that has one, however long the chain is. Reading a value from its text is only tested.
+- A wafer is compared exactly when all of these hold:
+  - It has a base recipe, and its chain of recipes has no circle and none missing.
+  - Its overrides and those of its recipes are all readable, with no key unknown or repeated in one list.
+  - None of those lines has a comment that was found to look like overrides.
+  - Every setting has a value, and no other wafer has its name.
+- Every other wafer is listed as left out. That the reason given is the right one is only tested.
+- Each setting of a compared wafer is its own override, or else that of the nearest recipe that has one, however long the chain is.
 
 **Units (2)**
-- Two values count as the same exactly when they're the same word or the same number.
-- Converting a reading by its unit's size and zero rounds nothing, so two readings count as the same exactly when they convert to the same number. The table of sizes and zeros, refusing a unit of the wrong kind, and matching a value to a choice are only tested.
+- Two values count as the same exactly when they were read as the same word or the same number.
+- Converting between units rounds nothing, so two quantities count as the same exactly when they convert to the same number.
 
 **Comparisons (1, 5, 8)**
 - Wafers are grouped as repeats exactly when their full settings are the same.
 - Two wafers are set against each other exactly when they differ in just the setting that's named.
-- A setting is tangled exactly when it varies and has no fair pair, and each tangled setting is in just one group. A group has exactly the settings that always changed together, and names exactly the others that they never changed without.
-- A value is listed as having no fair comparison exactly when a compared wafer has it, and its setting has fair pairs but none with that value. It's listed with exactly the compared wafers that have it, in file order. So each value of a setting that varies is in a fair comparison, or is listed, or its setting is tangled. The order of the lines is only tested.
+- A setting is tangled exactly when it varies and has no fair pair, and each tangled setting is in just one group. A group has exactly the settings that always changed together, and names exactly the other settings that changed whenever they did.
+- A value is listed as having no fair comparison exactly when a compared wafer has it, and its setting has fair pairs but none with that value. It's listed with exactly the compared wafers that have it, in file order. So each value of a setting that varies is in a fair comparison, or is listed, or its setting is tangled.
 
 **Suggestions (6, 7, 9)**
-- A suggested wafer's recipe, with the overrides that are chosen for it, gives every setting a value that's between the two ends of its limits, or is one of its choices. Reading the limits, and writing the wafer's line, are only tested.
-- Each suggested wafer has a name that no other wafer has.
-- Once they're run, each setting that the report calls tangled has a fair pair, or else it's listed as one that no wafer can separate. It's only listed there if no new wafers within the limits could give it a pair, either with each other or with a wafer that's compared.
-- A setting is listed as one that they would tangle exactly when it isn't tangled now, but would be once they had all been run. So any setting that's then tangled was on that list, or on the list of those that no wafer can separate. The order of the lines is only tested.
+- A suggested wafer's recipe, with the overrides that are chosen for it, gives every setting a value that's between the two ends of its limits, or is one of its choices. That its printed line says the same is only tested.
+- Each suggested wafer has a name that no other wafer has, though a result line may already use it.
+- Once the suggested wafers are run, each setting that the report calls tangled has a fair pair, or else it's listed as one that no wafer can separate. It's only listed there if no new wafers within the limits could give it a pair, either with each other or with a wafer that's compared.
+- A setting is listed as one that they would tangle exactly when it isn't tangled now, but would be once they had all been run. So any setting that's then tangled was on that list, or on the list of those that no wafer can separate.
 - The comparisons that they would add are exactly the fair pairs that the tangled settings would then have.
 
 **Results and effects (10, 12)**
-- Each wafer that a result line names has its results either accepted or listed as left out, and never both. Only a compared wafer's are accepted. Which of the two happens to a compared wafer's, and putting each result under its measurement, are only tested.
-- Under a measurement, two wafers are set against each other exactly when both have a result for it and they differ in just the setting that's named. Each side has exactly the measured wafers with its full settings.
-- A setting's effect is called unknown exactly when it varies among the compared wafers and has no such line.
-- Once a result's number and unit have been read, it converts exactly when the unit is of its measurement's kind, and then gives just its exact amount. That the whole report is the same in any units is only tested.
-- Comparing a change with its margin rounds nothing. Working out the change, the noise and the margin, and which side comes first, are only tested.
+- Each wafer that a result line names has its results either accepted or listed as left out, and never both. Only a compared wafer's are accepted. Deciding whether to accept them, and putting each result under its measurement, are only tested.
+- Under a measurement, two wafers are set against each other exactly when both have an accepted result for it and they differ in just the setting that's named. Each side has exactly the measured wafers with its full settings.
+- A setting's effect is called unknown exactly when it varies among the compared wafers and has no such pair.
+- A result can be converted if its unit is of its measurement's kind, and not otherwise. Converting it rounds nothing. That the whole report is the same in any units is only tested.
+- Comparing a change with its margin rounds nothing. Working out the change, the noise and the margin, rounding the last two for printing, and choosing which side comes first are only tested.
 
 **Printed values (13)**
-- Converting a value to the unit in which it's printed rounds nothing, and a value that's then rounded is off by at most a half in its fourth significant digit. Choosing the unit, deciding whether to round, and writing out the digits are only tested.
+- A setting's value or a result is converted to its printed unit with nothing lost. If it's then rounded, it's off by at most a half in its fourth significant digit. Choosing the unit, deciding whether to round, and writing out the digits are only tested.
 
 ## What's checked as it runs
 The program stops if the C code names a key that doesn't exist, or if a wafer or a recipe doesn't have one place for each setting. Only a bug could cause either.
