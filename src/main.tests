@@ -1258,3 +1258,119 @@ test "the comparisons that a suggestion would add print in one unit" {
 
     """
 }
+
+test "values and limits get the digits that tell them apart, throughout the report" {
+  lot = """
+    setting pressure: 5 mTorr ~ 250 Pa
+    setting time: 0.5 .. 20 min
+    measure rate: nm/s
+    recipe r: pressure=1.5Torr, time=100s
+    wafer W1 = r
+    wafer W2 = r: pressure=200Pa
+    wafer W3 = r: pressure=250.01Pa
+    wafer W4 = r: pressure=30pa
+    result W1: rate=100nm/min
+    result W2: rate=2nm/s
+    """
+  expect run_on(lot) == 1
+  expect Stdout.out == """
+    3 wafers compared, 1 left out
+
+    Left out
+      wafer W4 (line 8): "pressure=30pa" has a unit that doesn't convert (the limits are 5 mTorr .. 1875.15 mTorr)
+
+    Outside the limits, but still compared
+      W3: pressure is 1875.23 mTorr (the limits are 5 mTorr .. 1875.15 mTorr)
+
+    Full settings
+      wafer  recipe  pressure
+      W1     r       1500 mTorr
+      W2     r       1500.12 mTorr
+      W3     r       1875.23 mTorr
+      On every wafer: time=1.667 min
+
+    Fair comparisons
+      pressure  1500 mTorr vs 1500.12 mTorr     W1 vs W2
+      pressure  1500 mTorr vs 1875.23 mTorr     W1 vs W3
+      pressure  1500.12 mTorr vs 1875.23 mTorr  W2 vs W3
+
+    Tangled settings
+      None.
+
+    Results
+      wafer  rate
+      W1     1.667 nm/s
+      W2     2 nm/s
+      W3     -
+
+    Effects on rate
+      pressure  1500 mTorr to 1500.12 mTorr  W1 vs W2  +0.3333 nm/s
+      Noise among repeats: unknown
+
+    """
+}
+
+test "a rounded value is told apart from one that's printed in full" {
+  lot = """
+    setting time: 1 ~ 5 min
+    setting power: 0 ~ 600 W
+    recipe r
+    wafer A = r: time=1.667min, power=100W
+    wafer B = r: time=100s, power=200W
+    """
+  expect run_on(lot) == 0
+  expect Stdout.out == """
+    2 wafers compared, 0 left out
+
+    Full settings
+      wafer  recipe  time        power
+      A      r       1.667 min   100 W
+      B      r       1.6667 min  200 W
+
+    Fair comparisons
+      None.
+
+    Tangled settings
+      time and power always changed together.
+
+    Suggested wafers
+      wafer S1 = r: time=100 s, power=100 W
+
+    Fair comparisons that they would add
+      time   1.667 min vs 1.6667 min  A vs S1
+      power  200 W vs 100 W           B vs S1
+
+    """
+}
+
+test "a value just over a rounded limit prints as over it, and choices stay as listed" {
+  lot = """
+    setting pressure: 5 mTorr ~ 120 Pa
+    setting base: 1E-6 Torr
+    setting dose: 1E15 cm-2
+    setting slots: 1-2 | 3-4
+    setting piece: 5x10mm | 10x10mm
+    setting boron: 0 | 1E15 | 5E15 /cm2
+    recipe r: base=0.001mTorr, dose=1E19/m2, slots=3-4, piece=5x10mm, boron=0/cm2
+    wafer W1 = r: pressure=900.08mTorr
+    """
+  expect run_on(lot) == 0
+  expect Stdout.out == """
+    1 wafer compared, 0 left out
+
+    Outside the limits, but still compared
+      W1: pressure is 900.08 mTorr (the limits are 5 mTorr .. 900.07 mTorr)
+
+    Full settings
+      wafer  recipe
+      W1     r
+      On every wafer: pressure=900.08 mTorr, base=1E-6 Torr, dose=1E15 cm-2, slots=3-4, piece=5x10mm, boron=0 /cm2
+
+    Fair comparisons
+      None.
+
+    Tangled settings
+      None.
+
+    """
+}
