@@ -2,6 +2,8 @@
 // as one of four levels, so it shares no arithmetic with the code.
 import ./helpers { Level }
 import ./notebook { Notebook }
+import ./ratio { Ratio }
+import ./units { Quantity }
 
 // A kind of setting. Each level has two spellings. `inside` has the levels that the limits allow,
 // and `printed` has all the values within the limits that a suggestion may give.
@@ -618,4 +620,130 @@ test "results change nothing else in the report" (study: Study, strays: List<Str
   with_results = others + study.text() + strays.map(stray => stray.line).join("\n")
   expect without_results(report_on(with_results)).join("\n\n")
     == report_on(others + study.unmeasured_text()).trim()
+}
+
+// The same amount, or very nearly, in three units.
+table Anchor  | texts: Str {
+  pressure    | "1500 mTorr;200 Pa;1.5001 Torr"
+  time        | "1.667 min;100 s;0.02778 h"
+  power_of_10 | "10 min;600 s;0.16667 h"
+  negative    | "-17.78 °C;0 °F;255.372 K"
+  zero        | "0 °C;32 °F;273.15 K"
+}
+
+type Spelling = Size where it < 3
+type Nudge = Int where -9 <= it <= 9
+type Places = Int where 0 <= it <= 7
+
+// One of an anchor's numbers, moved by a few steps in one decimal place.
+data Nearby { spelling: Spelling, nudge: Nudge, places: Places }
+
+fn quantity_of(text: Str) -> Quantity { Quantity.parse(text) else panic("that's a quantity") }
+fn amount_of(text: Str) -> Ratio { quantity_of(text).amount }
+
+fn Nearby.text(self, anchor: Anchor) -> Text {
+  (number, symbol) = anchor.texts.split(';').list()[@spelling].cut(' ')
+  "{amount_of(number).add(amount_of("{@nudge}e-{@places}")).decimal() else ""} {symbol else ""}"
+}
+
+// Each wafer has a value of x, and one of two values of y, so that some pair up and some tangle.
+type CloseWafers = List<(Nearby, Bool)> where it.size <= 6
+data Cluster { anchor: Anchor, is_range: Bool, limits: [Nearby; 2], wafers: CloseWafers }
+
+fn Cluster.stated(self) -> List<Text> {
+  texts = @limits.map(limit => limit.text(@anchor))
+  if amount_of(texts[0]).is_at_most(amount_of(texts[1])) { texts } else { texts.reversed() }
+}
+
+fn Cluster.values(self) -> List<Text> { @stated() + @wafers.map(((x, _)) => x.text(@anchor)) }
+
+fn Cluster.text(self, spell: fn(Str) -> Text) -> Text {
+  limits = @stated().map(limit => spell(limit)).join(if @is_range { " .. " } else { " | " })
+  var text = "setting x: {limits}\nsetting y: true | false\nmeasure m\n"
+  text.add("recipe r\nrecipe broken: x=?\nwafer broken = r: x=?\n")
+  for at, (x, y) in @wafers {
+    text.add("wafer W{at} = r: x={spell(x.text(@anchor))}, y={y}\nresult W{at}: m={at}\n")
+  }
+
+  text
+}
+
+// Rounds a number that isn't zero, by moving its point until it has that many whole digits.
+fn nearest(exact: Ratio, digits: Int) -> Ratio {
+  least = amount_of("1e{digits - 1}")
+  var scale = amount_of("1e-9")
+  while not least.squared().is_at_most(exact.mul(scale).squared()) { scale = scale.mul(Ratio(10)) }
+  scaled = exact.mul(scale)
+  whole = scaled.numerator.div_rounded((copy scaled.denominator).to_integer(), :half_even)
+    else panic("a denominator isn't zero")
+  amount_of(whole.decimal()).div(scale)
+}
+
+fn Cluster.printed(self, value: Str, digits: Int) -> Text {
+  stated = @stated()
+  choice = stated.first_where(text => amount_of(text) == amount_of(value))
+  if not @is_range and choice is some(text) { return text }
+
+  unit = quantity_of(stated[0]).unit
+  exact = amount_of(value).sub(unit.zero).div(unit.size)
+  "{exact.decimal() else nearest(exact, digits).decimal() else ""} {unit.symbol}"
+}
+
+// For each quantity, how many of the others are smaller.
+fn ranks(texts: [Text]) -> List<Int> {
+  amounts = texts.map(text => amount_of(text))
+  amounts.map(amount => amounts.count(other => not amount.is_at_most(other)))
+}
+
+// A report's lines with no padding, apart from the suggested wafers', which are never rounded.
+fn rounded_lines(report: Str) -> List<Text> {
+  lines = report.lines().map(line => line.words().list().join(" "))
+  lines.filter(line => not line.starts_with("wafer S"))
+}
+
+test "a setting prints with the fewest digits that keep its amounts in order" (cluster: Cluster) {
+  values = cluster.values()
+  order = ranks(values)
+  var digits = 4
+  while ranks(values.map(value => cluster.printed(value, digits))) != order { digits += 1 }
+
+  // The same lot with a rank for each amount shows every place where the report prints one.
+  ranked = cluster.text(text => "{order[values.find(text) else panic("it's a value")]} rank")
+  var expected = report_on(ranked)
+  for at, value in values {
+    expected = expected.replace("{order[at]} rank", cluster.printed(value, digits))
+  }
+
+  expect rounded_lines(report_on(cluster.text(text => copy text))) == rounded_lines(expected)
+}
+
+test "only compared values and limits decide the digits, and only those of their own setting" {
+  report = report_on("""
+    setting a: 1 .. 5 min
+    setting b: 1 .. 5 min
+    measure m: min
+    recipe r: a=100s, b=1.667min
+    wafer W1 = r: b=100s
+    wafer W2 = r: a=1.667min, b=100s
+    wafer W3 = r: a=1.6667min, c=1
+    result W1: m=100s
+    result W2: m=1.667min
+    """)
+  expect lines_under("Full settings", report)
+    == ["wafer recipe a", "W1 r 1.6667 min", "W2 r 1.667 min", "On every wafer: b=1.667 min"]
+  expect lines_under("Results", report) == ["wafer m", "W1 1.667 min", "W2 1.667 min"]
+}
+
+// W1 and W2 are told apart by four digits and by six, but not by the five that W3 and W4 need.
+test "a digit that's added for one pair doesn't make another print alike" {
+  report = report_on("""
+    setting t: 1 .. 5 min
+    recipe r
+    wafer W1 = r: t=74.069s
+    wafer W2 = r: t=74.071s
+    wafer W3 = r: t=100s
+    wafer W4 = r: t=1.667min
+    """)
+  expect lines_under("Full settings", report)[1..]
+    == ["W1 r 1.23448 min", "W2 r 1.23452 min", "W3 r 1.66667 min", "W4 r 1.667 min"]
 }
