@@ -1,8 +1,7 @@
 # Notes
 
 ## Open questions
-- Should a suggested wafer's line be in its settings' units too? Values are to print that way "throughout the report", but the line is run and pasted back. Rounded, a limit of 120 Pa would be 900.1 mTorr, which is outside it (rule 6), and 20 Pa would be 150 mTorr, which no longer matches the wafer that it's meant to pair with (rule 7). So the line stays exact.
-- Should different values that round alike be marked, or get more digits? For now, a fair pair of 20 Pa and 150 mTorr reads `150 mTorr vs 150 mTorr`, and a value just over a limit can print as that limit does. Rule 2 is taken to be about comparing, which rounds nothing.
+None.
 
 ## Rules that must always hold
 1. Two wafers are called a fair pair only if their full settings differ in exactly one place, and no such pair is missed.
@@ -10,7 +9,7 @@
 3. A wafer with an override that can't be read is in no comparison, and I'm told why.
 4. A wafer has its recipe's settings, except for those that it overrides.
 5. Settings are said to have always changed together exactly when they did.
-6. No suggested wafer is outside the equipment's limits.
+6. No suggested wafer is outside the equipment's limits, and its line reads back as that wafer.
 7. If I run the suggested wafers, each tangled setting has a fair pair, or I'm told that the limits rule that out.
 8. Every compared value of a setting that varies is in a fair comparison of that setting, or the report names the value, or calls the setting tangled.
 9. If I run the suggested wafers, any setting that's then tangled was named in the report as one that they would tangle or that no wafer can separate.
@@ -19,6 +18,7 @@
 12. The units in which I write results never change an effect or a verdict.
 13. A printed value is the one that I wrote, converted, and is right to at least four significant digits.
 14. A value whose digits end in its setting's or measurement's unit is printed in full in that unit, unless it's a choice, which is printed as it's listed.
+15. Among a setting's compared values and limits, a smaller amount always prints as less than a larger one.
 
 ## Other rules
 - A fractional factorial design counts as tangled, though a regression could separate its factors if their effects add up.

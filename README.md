@@ -120,11 +120,12 @@ A setting's values are printed in the unit of its limits, or in the first if the
 - A value whose digits end in that unit is printed in full, so 1.234567 Torr is `1234.567 mTorr`.
 - Any other is rounded to four significant digits, with no zeros at the end of its decimals. So 100 s is `1.667 min`, 20 Pa is `150 mTorr`, and 0.0001 Pa is `7.501e-7 Torr`.
 - A range's upper end is printed in the same way, so `5 mTorr ~ 50 Pa` is quoted as `5 mTorr .. 375 mTorr`.
+- A setting gets more digits where four won't do: the fewest at which every smaller amount prints as less than every larger one, among its values on compared wafers and its range's ends or its choices. All its rounded values get that many, throughout the report, so beside 1.5 Torr, 200 Pa is `1500.1 mTorr`. Results always get four.
 - A choice is printed just as it's listed, and a quantity that isn't among the choices like any other value.
 - "Left out" quotes an override or a result as it was written.
 - A suggested wafer's line is never rounded, since that could put the wafer outside the limits or lose its fair pair. It has another unit where it needs one, so it says `pressure=20 Pa` where the rest of the report says `150 mTorr`.
 
-Comparisons, limits and effects all use the exact values. So two different values can print alike, as 20 Pa and 150 mTorr do, and a rounded value that you copy into the file isn't the one that it came from.
+Comparisons, limits and effects all use the exact values. So two different results can print alike, and a rounded value that you copy into the file isn't the one that it came from.
 
 ## Results and effects
 Add these lines to the example:

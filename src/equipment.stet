@@ -1,5 +1,6 @@
 // The equipment's settings: the values that each can be given, and its stated limits.
-import ./ratio { Ratio }
+import ./precision { Reading }
+import ./ratio { Digits, Ratio }
 import ./units { Quantity, Unit }
 
 // An amount is in the base unit of its setting's dimension.
@@ -12,8 +13,9 @@ pub data Choice { text: Text, quantity: Quantity?, value: Value }
 pub type Choices = List<Choice> where it.size > 0
 pub type Limits = range(Range) | one_of(Choices)
 
-// A setting has no unit if all of its choices are words.
-pub data Setting { name: Text, unit: Unit?, limits: Limits }
+// A setting has no unit if all of its choices are words. Its values that need rounding are all
+// printed to the same number of significant digits.
+pub data Setting { name: Text, unit: Unit?, limits: Limits, digits: Digits = ratio.usual_digits }
 
 pub table BadLimits | message: Str {
   no_limits         | "expected a range such as 200 .. 450 C, or choices such as Ar | N2"
@@ -135,6 +137,25 @@ pub fn amount_for(unit: Unit, parsed: Quantity?) -> Ratio {
   fail BadValue.wrong_unit
 }
 
+// Returns this setting with the digits that it takes to print these values and its limits in order.
+pub fn Setting.fitted_to(self, values: [Value]) -> Setting {
+  unit = @unit else return self
+  stated: List<Value> = match @limits {
+    :range(range) => [:amount(range.low), :amount(range.high)]
+    :one_of(choices) => choices.map(choice => copy choice.value)
+  }
+
+  var readings = List<Reading>()
+  for value in Set.of(stated + values) {
+    :amount(amount) = value else continue
+    exact = unit.reading_of(amount)
+    is_choice = @limits is :one_of(_) and stated.has(value)
+    readings.push(Reading { exact, is_rounded: not is_choice and exact.decimal() is none })
+  }
+
+  Setting { ..self, digits: precision.fewest_digits(readings) }
+}
+
 fn Setting.write_with(self, value: Value, write_amount: fn(Unit, Ratio) -> Text) -> Text {
   if @limits is :one_of(choices)
       and choices.first_where(listed => listed.value == value) is some(choice) {
@@ -149,7 +170,7 @@ fn Setting.write_with(self, value: Value, write_amount: fn(Unit, Ratio) -> Text)
 
 // Writes a choice as it's listed, and any other value in this setting's unit, which may round it.
 pub fn Setting.write(self, value: Value) -> Text {
-  @write_with(value, (unit, amount) => unit.write(amount))
+  @write_with(value, (unit, amount) => unit.write(amount, @digits))
 }
 
 // Writes one of this setting's values, so that `read` gives it back.

@@ -22,9 +22,9 @@ pub type Reason =
   | shared_name
   | not_compared  // Only results are left out for this.
 
-pub fn Reason.message(self) -> Text {
+pub fn Reason.message(self, settings: [Setting]) -> Text {
   match self {
-    :bad_override(problem) => problem.message()
+    :bad_override(problem) => problem.message(settings)
     :hidden_overrides => "its comment looks like more overrides"
     :no_base => "it has no base recipe"
     :unknown_base(name) => "there's no recipe named \"{name}\""
@@ -231,5 +231,10 @@ pub fn expand(notebook: Notebook) -> Experiment {
   // No wafer goes missing: each is either compared or reported.
   claim result.wafers.size + result.wafers_left_out.size == notebook.wafers.size
 
-  expand_records(Records(notebook))
+  experiment = expand_records(Records(notebook))
+  settings = List.filled_by(experiment.settings.size, at => {
+    experiment.settings[at].fitted_to(experiment.wafers.map(wafer => copy wafer.values[at]))
+  })
+
+  Experiment { ..experiment, settings }
 }

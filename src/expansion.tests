@@ -8,7 +8,7 @@ fn expanded(text: Str) -> List<Text> {
     wafer => "{wafer.name}: {temp.write(wafer.values[0])}, {gas.write(wafer.values[1])}"
   )
   left_out = experiment.recipes_left_out.values() + experiment.wafers_left_out
-  kept + left_out.map(left => "{left.entry.name}: {left.reason.message()}")
+  kept + left_out.map(left => "{left.entry.name}: {left.reason.message(experiment.settings)}")
 }
 
 test "the nearest override wins, in whatever order the recipes come" {
@@ -175,7 +175,7 @@ fn check_comment(pieces: [Piece]) {
     """))
 
   left_out = experiment.recipes_left_out.values() + experiment.wafers_left_out
-  reasons = left_out.map(left => "{left.entry.name}: {left.reason.message()}")
+  reasons = left_out.map(left => "{left.entry.name}: {left.reason.message(experiment.settings)}")
   if pieces.map(piece => copy piece.meaning).join("").contains(",n=") {
     expect reasons == [
       "noted: its comment looks like more overrides",

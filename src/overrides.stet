@@ -9,16 +9,17 @@ pub type BadOverride =
   | unknown_key(written: Text)
   | repeated_key(key: Text)
   | no_value(key: Text)
-  | bad_value(key: Text, written: Text, BadValue, limits: Text?)  // A measurement has no limits.
+  | bad_value(key: Text, written: Text, BadValue, setting: Size?)  // A result has no setting.
 
-pub fn BadOverride.message(self) -> Text {
+// The limits are only written here, since their digits depend on which wafers are compared.
+pub fn BadOverride.message(self, settings: [Setting]) -> Text {
   match self {
     :unknown_key(written) => "unknown key in \"{written}\""
     :repeated_key(key) => "{key} is given more than once"
     :no_value(key) => "{key} has no value"
     :bad_value(key, written, reason, none) => "\"{key}={written}\" {reason.message}"
-    :bad_value(key, written, reason, some(limits)) =>
-      "\"{key}={written}\" {reason.message} (the limits are {limits})"
+    :bad_value(key, written, reason, some(at)) =>
+      "\"{key}={written}\" {reason.message} (the limits are {settings[at].limits_text()})"
   }
 }
 
@@ -99,7 +100,7 @@ pub fn apply(settings: [Setting], inherited: [Value?], overrides: [Suboption]) -
 
         text = written else fail BadOverride.no_value(setting.name)
         value = setting.read(text) catch reason {
-          fail BadOverride.bad_value(setting.name, text, reason, setting.limits_text())
+          fail BadOverride.bad_value(setting.name, text, reason, key)
         }
 
         values[key] = value

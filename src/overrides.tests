@@ -7,7 +7,7 @@ fn outcome(list: Str) -> Text {
   ]
   inherited: Partial = [settings[0].read("350 C"), settings[1].read("Ar"), none]
   overrides = suboptions.split(list, settings.map(setting => copy setting.name))
-  values = apply(settings, inherited, overrides) catch problem { return problem.message() }
+  values = apply(settings, inherited, overrides) catch problem { return problem.message(settings) }
   List.filled_by(3, at => values[at].map(value => settings[at].write(value)) else "-").join(", ")
 }
 

@@ -7,7 +7,9 @@ part proofs/ratio, proofs/rounding
 // A number is expanded in full, so without a limit a few bytes could ask for gigabytes.
 const max_exponent = 999
 
-const significant_digits = 4  // Those that a rounded number keeps.
+// The significant digits that a rounded number keeps, unless it needs more.
+pub const usual_digits = 4
+pub type Digits = Size where it >= usual_digits
 
 // It's always in lowest terms, which is why `==` compares values (`equals_by_value`).
 pub type Ratio { pub readonly numerator: Integer, pub readonly denominator: Nat }
@@ -128,6 +130,8 @@ pub fn Ratio.is_at_most(self, other: Ratio) -> Bool {
   times(@numerator, other.denominator).compare(times(other.numerator, @denominator)) <= 0
 }
 
+pub fn Ratio.is_below(self, other: Ratio) -> Bool { not other.is_at_most(self) }
+
 spec fn ten_to(exponent: Int) -> Int { big.power(10, exponent) }
 
 fn power_of_ten(exponent: Size) -> Nat { Nat.from_u64(10).pow(exponent) }
@@ -135,21 +139,21 @@ fn power_of_ten(exponent: Size) -> Nat { Nat.from_u64(10).pow(exponent) }
 // Enough decimal places to reach the first digit that rounding drops from this number, or from its
 // square root. Unless it's zero, each is at least one over the denominator, which has at most one
 // digit for every three bits.
-fn Ratio.places_for_rounding(self) -> Size {
+fn Ratio.places_for_rounding(self, kept: Digits) -> Size {
   claim ten_to(result) >= 10_000 * @bottom()
 
   proof three_bits_fit_a_digit(@denominator.bit_length())
-  @denominator.bit_length().ceil_div(3) + significant_digits
+  @denominator.bit_length().ceil_div(3) + kept
 }
 
 // Rounds a number that was cut off at `places` decimal places. A half goes the same way as anything
 // above it, so the digits that were cut off can't matter.
-fn round_cut_off(is_negative: Bool, digits: Nat, places: Size) -> Ratio {
+fn round_cut_off(is_negative: Bool, digits: Nat, places: Size, kept: Digits) -> Ratio {
   spec size = if digits.value() == 0 { 0 } else { rounded_digits(digits.value()) }
   claim result.equals(if is_negative { -size } else { size }, ten_to(places))
 
   if digits.is_zero() { return Ratio(0) }
-  step = power_of_ten(digits.decimal().size - significant_digits)
+  step = power_of_ten(digits.decimal().size - kept)
   magnitude = divide(digits.add(step.shr(1)), step).quotient.mul(step)
   reduced(Integer.from_sign_and_magnitude(is_negative, magnitude), power_of_ten(places))
 }
@@ -171,24 +175,24 @@ spec fn Ratio.is_right_to_four_digits(self, exact: Ratio) -> Bool {
   any place: Place { @is_right_at(exact, place) }
 }
 
-// Rounds to four significant digits, with halves away from zero.
-pub fn Ratio.rounded(self) -> Ratio {
+// Rounds to `kept` significant digits, with halves away from zero.
+pub fn Ratio.rounded(self, kept: Digits = usual_digits) -> Ratio {
   claim result.is_right_to_four_digits(self)
 
-  places = @places_for_rounding()
+  places = @places_for_rounding(kept)
   scaled = divide(@numerator.magnitude.mul(power_of_ten(places)), @denominator).quotient
-  nearest = round_cut_off(@numerator.negative, scaled, places)
+  nearest = round_cut_off(@numerator.negative, scaled, places, kept)
   proof rounding_is_right(self, nearest, scaled.value(), places)
   nearest
 }
 
-// The square root, rounded in the same way.
+// The square root, rounded in the same way to the usual digits.
 pub fn Ratio.rounded_root(self) -> Ratio {
   require not @numerator.negative
 
-  places = @places_for_rounding()
+  places = @places_for_rounding(usual_digits)
   scaled = divide(@numerator.magnitude.mul(power_of_ten(2 * places)), @denominator).quotient
-  round_cut_off(false, scaled.sqrt(), places)
+  round_cut_off(false, scaled.sqrt(), places, usual_digits)
 }
 
 // Reads a number such as 12, -0.5, .5 or 1.5e15.

@@ -31,15 +31,18 @@ fn aligned(rows: [List<Text>]) -> List<Text> {
   unicode.format_table(rows, []).lines().map(line => copy line)
 }
 
-fn left_out_line(kind: Str, left: LeftOut) -> Text {
-  "{kind} {left.entry.name} (line {left.entry.line}): {left.reason.message()}"
+fn left_out_lines(settings: [Setting], kind: Str, entries: [LeftOut]) -> List<Text> {
+  entries
+    .sorted_by(left => left.entry.line)
+    .map(
+      left => "{kind} {left.entry.name} (line {left.entry.line}): {left.reason.message(settings)}"
+    )
 }
 
 fn left_out(experiment: Experiment, results: Results) -> List<Text> {
-  recipes = experiment.recipes_left_out.values().sorted_by(left => left.entry.line)
-  recipes.map(left => left_out_line("recipe", left))
-    + experiment.wafers_left_out.map(left => left_out_line("wafer", left))
-    + results.left_out.sorted_by(left => left.entry.line).map(left => left_out_line("result", left))
+  left_out_lines(experiment.settings, "recipe", experiment.recipes_left_out.values())
+    + left_out_lines(experiment.settings, "wafer", experiment.wafers_left_out)
+    + left_out_lines(experiment.settings, "result", results.left_out)
 }
 
 fn outside_limits(experiment: Experiment) -> List<Text> {

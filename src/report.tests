@@ -411,19 +411,19 @@ test "results print for every compared wafer and each measurement that has one" 
     == ["wafer index base", "W1 - 0.02 Torr", "W2 1.4600001 0.07501 Torr", "W3 - -"]
 }
 
-test "values that print alike are still different, and so are a value and its limit" {
+test "values that are alike to four digits are different, and so are a value and its limit" {
   report = report_on("""
     setting pressure: 5 mTorr .. 50 Pa
     recipe r
     wafer W1 = r: pressure=50.001Pa
     wafer W2 = r: pressure=375mTorr
     """)
-  expect lines_under("Fair comparisons", report) == ["pressure 375 mTorr vs 375 mTorr W1 vs W2"]
+  expect lines_under("Fair comparisons", report) == ["pressure 375.04 mTorr vs 375 mTorr W1 vs W2"]
   expect lines_under("Repeats, with the same full settings", report) == []
   expect lines_under("Full settings", report)
-    == ["wafer recipe pressure", "W1 r 375 mTorr", "W2 r 375 mTorr"]
+    == ["wafer recipe pressure", "W1 r 375.04 mTorr", "W2 r 375 mTorr"]
   expect lines_under("Outside the limits, but still compared", report)
-    == ["W1: pressure is 375 mTorr (the limits are 5 mTorr .. 375 mTorr)"]
+    == ["W1: pressure is 375.04 mTorr (the limits are 5 mTorr .. 375.03 mTorr)"]
 }
 
 test "an effect goes from the lower value to the higher, between the means of measured wafers" {

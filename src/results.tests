@@ -21,7 +21,7 @@ fn outcome(lines: Str) -> Text {
     }
   }
 
-  (parts + results.left_out.map(left => "{left.entry.line}: {left.reason.message()}")).join("; ")
+  (parts + results.left_out.map(left => "{left.entry.line}: {left.reason.message([])}")).join("; ")
 }
 
 test outcome {

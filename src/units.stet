@@ -1,7 +1,7 @@
 // Units of measure. An amount is kept in its dimension's base unit, exactly, so equal quantities
 // are `==` however they were written.
 import unicode
-import ./ratio { Ratio }
+import ./ratio { Digits, Ratio, usual_digits }
 
 pub type Dimension =
   | temperature
@@ -187,7 +187,7 @@ pub proof fn amounts_compare_exactly(a: Ratio, a_unit: Unit, b: Ratio, b_unit: U
   a_unit.amount_of(a).equals_by_value(b_unit.amount_of(b))
 }
 
-fn Unit.reading_of(self, amount: Ratio) -> Ratio {
+pub fn Unit.reading_of(self, amount: Ratio) -> Ratio {
   claim amount.equals(@exact_top(result), @exact_bottom(result))
 
   scaled = amount.sub(@zero)
@@ -209,15 +209,15 @@ fn Unit.write_reading(self, reading: Ratio) -> Text? {
 
 fn Unit.write_in_full(self, amount: Ratio) -> Text? { @write_reading(@reading_of(amount)) }
 
-fn Unit.write_rounded(self, reading: Ratio) -> Text {
-  @write_reading(reading.rounded()) else panic("a rounded number is a decimal")
+fn Unit.write_rounded(self, reading: Ratio, digits: Digits) -> Text {
+  @write_reading(reading.rounded(digits)) else panic("a rounded number is a decimal")
 }
 
 // Writes an amount in this unit. It's rounded only if its digits would never end, as those of 10 Pa
 // wouldn't in Torr.
-pub fn Unit.write(self, amount: Ratio) -> Text {
+pub fn Unit.write(self, amount: Ratio, digits: Digits = usual_digits) -> Text {
   reading = @reading_of(amount)
-  @write_reading(reading) else @write_rounded(reading)
+  @write_reading(reading) else @write_rounded(reading, digits)
 }
 
 // Writes an amount that was read in this unit's dimension, so that it reads back the same. That
@@ -233,7 +233,7 @@ pub fn Unit.write_exactly(self, amount: Ratio) -> Text {
 
 // Writes the difference of two amounts, rounded. The scale's zero plays no part, so 5 K is 9 °F.
 pub fn Unit.write_difference(self, difference: Ratio) -> Text {
-  @write_rounded(difference.div(@size))
+  @write_rounded(difference.div(@size), usual_digits)
 }
 
 // The same for a difference that's given by its square, as a standard deviation is by its variance.
