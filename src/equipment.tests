@@ -1,3 +1,5 @@
+import ./helpers { powers_of_ten }
+
 fn limits_of(text: Str) -> Text { Setting.parse("x", text).limits_text() }
 
 test limits_of {
@@ -256,4 +258,35 @@ test "choices rank as listed, and then other values by their amounts" {
   for i, a in values {
     for j, b in values { expect setting.is_in_order(a, b) == (i <= j) }
   }
+}
+
+// What the limits allow, or why they're refused.
+fn meaning_of(limits: Str) -> List<Text> {
+  setting = Setting.parse("x", limits) catch reason { return [reason.message] }
+  setting.stated_values(:word("")).map(value => match (value, setting.unit) {
+    (:amount(amount), some(unit)) => unit.write_exactly(amount)
+    else => "a word"
+  })
+}
+
+test "limits mean the same however a power of ten is written" {
+  limits = each(
+    "1E-6 ~ 5@Torr",
+    "1@ .. 5@ Torr",
+    "1@ .. 9",
+    "1 ~ 5@ /cm2",
+    "0 ~ 5@/cm2",
+    "1 /cm2 ~ 5@ /cm2",
+    "0 | 1@ | off | 5@ /cm2",
+    "1@ | 5 W",
+    "1 | 2 | 5@ /cm2",
+    "1 | 2 | 5@/cm2",
+    "1 | 2 | 5@",
+    "5.0@ | 5@",
+    "5@ Torr",
+    "1@-5@ Torr",
+  )
+  exponent = each("15", "-5", "+3")
+  expected = meaning_of(limits.replace("@", "E{exponent}"))
+  for power in powers_of_ten(exponent) { expect meaning_of(limits.replace("@", power)) == expected }
 }

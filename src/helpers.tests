@@ -14,3 +14,29 @@ pub fn rows_of(text: Str) -> List<Row> {
 pub fn rows_from(levels: Levels) -> List<Row> {
   levels.map(row => row.map(level => Value.amount(Ratio(level))))
 }
+
+fn raised(exponent: Str) -> Text {
+  var text = ""
+  for byte in exponent.bytes {
+    at = "0123456789+-".find(byte) else panic("that's an exponent")
+    text.push_char("⁰¹²³⁴⁵⁶⁷⁸⁹⁺⁻".char_list()[at])
+  }
+
+  text
+}
+
+// Every way to write a power of ten, other than with E, for an exponent such as "15" or "-6".
+pub fn powers_of_ten(exponent: Str) -> List<Text> {
+  typeset = exponent.replace("-", "−")
+  plain_sign = raised(exponent).replace("⁻", "-").replace("⁺", "+")
+  var powers = List<Text>()
+  for times in ["x", "X", "×", "*"] {
+    for spaced in ["{times}", " {times}", "{times} ", " {times} "] {
+      for ending in ["^{exponent}", "^{typeset}", raised(exponent), plain_sign] {
+        powers.push_unique("{spaced}10{ending}")
+      }
+    }
+  }
+
+  powers
+}

@@ -1,3 +1,5 @@
+import ./helpers { powers_of_ten }
+
 fn quantity(text: Str) -> Quantity { Quantity.parse(text) else panic("that's a quantity") }
 
 fn is_same(a: Str, b: Str) -> Bool {
@@ -203,4 +205,41 @@ test "a difference is converted by its unit's size alone, and only then rounded"
   unit = Unit.named(symbol) else panic("that's a unit")
   expect unit.write_difference(Ratio(5)) == expected
   expect unit.write_root(Ratio(25)) == expected
+}
+
+test "a power of ten is the same amount however it's written" (hundredths: i16, exponent: i8) {
+  number = Ratio(hundredths, 100)
+  var amount = number
+  for _ in 0..Int(exponent).abs() {
+    amount = if exponent > 0 { amount.mul(Ratio(10)) } else { amount.div(Ratio(10)) }
+  }
+
+  for power in powers_of_ten("{exponent}") {
+    expect Quantity.parse("{number.decimal() else ""}{power}/cm²")
+      == Quantity { amount, unit: quantity("1 /cm2").unit }
+  }
+}
+
+test "a power of ten is read or refused just as E is" {
+  number = each("5", "−.5", "+2.", "0", "", "1.2.3", "1E3", "1x10^3", "1x10³")
+  exponent = each("0", "+20", "-05", "999", "-999", "1000", "-1000", "--5", "99999999999999999999")
+  for rest in ["", "Torr", " C", "eV", " cm⁻²", "rpm", "x", " x10mm", ".5 W", " 5"] {
+    expected = Quantity.parse("{number}E{exponent}{rest}")
+    for power in powers_of_ten(exponent) {
+      // Only a plain number takes a power, and a second one can't be passed off as a unit.
+      is_plain = number is not "1E3" | "1x10^3" | "1x10³"
+      expect Quantity.parse("{number}{power}{rest}") == if is_plain { expected } else { none }
+    }
+  }
+}
+
+test "no unit begins with a power of ten, as it's written or as it would be printed" {
+  for power in powers_of_ten(each("15", "-5", "1000")) + ["ⅹ10^5", "x¹⁰^5"] {
+    for rest in ["", "Torr", "/cm²"] { expect Unit.named("{power.trim()}{rest}") is none }
+  }
+}
+
+test "x10 with no exponent is part of a label" {
+  label = each("x10mm", "x10", "X100", "x1015/cm2", "x10-5", "x10^", "x100^2", "x20^2", "xx10^2")
+  expect written_in(label, "5{label}") == "5 {label}"
 }
