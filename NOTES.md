@@ -19,6 +19,7 @@ None.
 13. A printed value is the one that I wrote, converted, and is right to at least four significant digits.
 14. A value whose digits end in its setting's or measurement's unit is printed in full in that unit, unless it's a choice, which is printed as it's listed.
 15. Among a setting's compared values and limits, a smaller amount always prints as less than a larger one.
+16. A power of ten is the same amount in whichever way I write it.
 
 ## Other rules
 - A fractional factorial design counts as tangled, though a regression could separate its factors if their effects add up.
@@ -36,6 +37,8 @@ None.
 - A temperature in the file, even a result, is a point on its scale and never a difference, so 5 K isn't 5 °C.
 - 도, C and F convert as temperatures. A tilt whose limits are in 도 is compared and printed in 도, but a wafer that gives it in ° is left out, and so is the reverse. C and F are printed as °C and °F, even if they stood for coulombs or farads.
 - A number's exponent is at most 999 either way, since it's expanded exactly. Numbers have no thousands separators. In a quantity, a typeset minus or a dash reads as `-`.
+- A raised exponent may have a plain sign, as in `5x10-³`. A number can't have two exponents, as in `1E3x10^2`.
+- A bare choice has to be written as it's listed even if it has a power of ten, so with `1E3 | 2E3`, both `1e3` and `1x10^3` are unreadable.
 - A choice is printed just as the limits list it, with any unit that it shares.
 - In a suggested wafer's line, a value whose digits would never end in its setting's unit is printed in a unit in which they do, which may not be the one that was written. So with limits in mTorr, 0.2 mbar is suggested as 20 Pa.
 - A line ends at LF, CR LF, CR or any other of Unicode's line breaks, such as a word processor's, and so does a comment.

@@ -92,6 +92,8 @@ On a wafer's or a recipe's line, a comment that has a comma, then a setting's na
 | `measure NAME: UNIT` | A measurement, whose unit is optional. It can't have a setting's name, or another measurement's |
 | `result WAFER: KEY=VALUE, …` | A wafer's results, with measurements as the keys |
 
+A power of ten can be written as `5E-6`, `5x10^-6` or `5x10⁻⁶`. The times sign may be `x`, `X`, `×` or `*`, and may have spaces around it. Every rule for exponents covers all of these. No unit can begin with such a power, so `measure n: x10¹⁵/cm²` stops the run. `5x10mm` has no exponent, so it can be a label.
+
 A range's ends share a unit but never an exponent. If the upper end has an exponent, the lower end needs its own exponent or unit, unless it's zero. So `1~5E15 /cm2` stops the run, while `1E15~5E15 /cm2` and `0~5E15 /cm2` are read, and `1 /cm2 ~ 5E15 /cm2` really begins at 1.
 
 If only the last choice has a unit, and a space comes before that unit, every bare number among the choices takes it. So `30 | 60 | 90 s` reads and prints as `30 s | 60 s | 90 s`, and `time=60` then has no unit. `off | 50 | 100 W` shares its unit too, while `1 | 2 | 2A` and `30 | 60 s | 1 min` don't. Any one word counts as a unit, even in `1 | 2 | 3 spare`.

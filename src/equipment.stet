@@ -71,7 +71,8 @@ fn is_bare_number(text: Str) -> Bool { Quantity.parse(text) is some(number) and 
 // follow a space, since the A of 1 | 2 | 2A is part of a label.
 fn with_shared_unit(take choices: List<Text>) -> List<Text> {
   last = choices.last() else return choices
-  (_, some(unit)) = last.cut(' ') else return choices
+  (_, some(unit)) = last.cut_last(' ') else return choices
+  if Unit.named(unit) is none { return choices }  // The space in 5 x10^3W is inside its number.
   with_units = choices.filter(text => Quantity.parse(text) is not none and not is_bare_number(text))
   if with_units != [last] { return choices }
   choices.map(text => if is_bare_number(text) { "{text} {unit}" } else { copy text })

@@ -105,12 +105,35 @@ pub fn with_plain_minus(text: Str) -> Text {
   unicode.split_where(text, c => c is '\u{2212}' | '\u{2010}'..='\u{2015}').join("-")
 }
 
+// Returns the exponent that follows a 10, as in ^-5 or ⁻⁵, and the text after it.
+fn cut_exponent(text: Str) -> (Text, Str)? {
+  has_caret = text.starts_with("^")
+  numerals = if has_caret { "0123456789" } else { "⁰¹²³⁴⁵⁶⁷⁸⁹" }
+  (sign, unsigned) =
+    unicode.split_prefix_where(text.trim_prefix("^"), c => c is '+' | '-' | '⁺' | '⁻')
+  (digits, rest) = unicode.split_prefix_where(unsigned, c => numerals.contains("{c}"))
+  if digits.is_empty() { return none }
+  (with_plain_minus(unicode.nfkc("{sign}{digits}")), rest)
+}
+
+// The same for text that begins with a whole power of ten, such as x10^-5 or × 10⁻⁵.
+fn cut_power(text: Str) -> (Text, Str)? {
+  (times, rest) = unicode.split_prefix_where(text.trim_start(), c => c is 'x' | 'X' | '×' | '*')
+  if times.char_count() != 1 { return none }
+  cut_exponent(try rest.trim_start().strip_prefix("10"))
+}
+
 // Returns none if the text couldn't be a unit, as when it's the rest of a mistyped number.
 pub fn Unit.named(written: Str) -> Unit? {
   symbol = with_plain_minus(unicode.nfkc(written))  // NFKC gives cm⁻² a typeset minus.
   if known_units.first_where(unit => unit.symbol == symbol or unit.aliases.has(symbol))
       is some(unit) {
     return unit
+  }
+
+  // NFKC can hide a power, by lowering its exponent, or make one out of look-alikes.
+  if cut_power(with_plain_minus(written)) is not none or cut_power(symbol) is not none {
+    return none
   }
 
   first = try symbol.char_list().first()
@@ -138,19 +161,23 @@ fn number_size(text: Str) -> Size {
   if digits_end > digits_start { digits_end } else { mantissa_end }
 }
 
-pub fn has_exponent(quantity: Str) -> Bool {
+// Returns a quantity's number, with an e for any power of ten, and the text after it.
+fn cut_number(quantity: Str) -> (Text, Text) {
   text = with_plain_minus(quantity)
-  text[..number_size(text)].lower_ascii().has('e')
+  size = number_size(text)
+  (exponent, rest) = cut_power(text[size..]) else return (text[..size], text[size..])
+  ("{text[..size]}e{exponent}", rest)
 }
 
-// Reads a number and its unit, such as "20mTorr" or "350 ℃".
+pub fn has_exponent(quantity: Str) -> Bool { cut_number(quantity).0.lower_ascii().has('e') }
+
+// Reads a number and its unit, such as "20mTorr", "350 ℃" or "2×10¹⁵/cm²".
 pub fn Quantity.parse(written: Str) -> Quantity? {
-  text = with_plain_minus(written)
-  size = number_size(text)
-  number = try Ratio.parse(text[..size])
+  (digits, rest) = cut_number(written)
+  number = try Ratio.parse(digits)
 
   // Only the unit is put in NFKC, which would turn the number 10³ into 103.
-  unit = try Unit.named(text[size..].trim())
+  unit = try Unit.named(rest.trim())
   Quantity { amount: unit.amount_of(number), unit }
 }
 
