@@ -1459,3 +1459,18 @@ test "a measurement's unit can't begin with a power of ten" {
   expect run_on("setting x: 1 .. 2\nmeasure n: x10¹⁵/cm²") == 2 and Stdout.out == ""
   expect Log.lines == [`confounds: line 2: expected a unit such as nm, but found "x10¹⁵/cm²"`]
 }
+
+test "choices such as 1 | 2 | 5E15 /cm2 stop the run" {
+  lot = """
+    setting dose: 1 | 2 | 5E15 /cm2
+    setting energy: 10 ~ 100 keV
+    recipe r
+    wafer A = r: dose=1E15/cm2, energy=50keV
+    wafer B = r: dose=2E15/cm2, energy=80keV
+    """
+  expect run_on(lot) == 2
+  expect Stdout.out == ""
+  expect Log.lines == [
+    "confounds: line 1: the last choice has an exponent, so give each number that shares its unit its own exponent, as in 1E15 | 5E15 /cm2",
+  ]
+}
