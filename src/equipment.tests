@@ -209,6 +209,35 @@ test "a range is refused just if its lower end might share the upper end's expon
   }
 }
 
+// A choice, and whether it would be another amount with a later choice's exponent.
+table Earlier | text: Str  | is_ambiguous: Bool {
+  whole       | "1"        | true
+  fraction    | "−.25"     | true
+  zero        | "-0.0"     | false
+  with_e      | "2e0"      | false
+  with_caret  | "3x10^15"  | false
+  raised      | "4 × 10⁻⁶" | false
+  word        | "none"     | false
+}
+
+test "choices are refused just if one might share the last one's exponent" (earlier: Set<Earlier>) {
+  start = earlier.map(choice => "{choice.text} | ").join("")
+  is_ambiguous = earlier.any(choice => choice.is_ambiguous)
+  for exponent in ["", "E15", "e0", "E−6", "*10^3", " × 10¹⁵"] {
+    for unit in ["", "/cm2", " /cm2", " eV", " C"] {
+      complaint = complaint_about("{start}5{exponent}{unit}")
+      if is_ambiguous and exponent != "" and unit.starts_with(" ") {
+        expect complaint is some(message) and message.contains("own exponent")
+      } else {
+        expect complaint is none
+      }
+
+      // Nothing is shared once another choice has a unit.
+      expect complaint_about("{start}7 eV | 5{exponent}{unit}") is none
+    }
+  }
+}
+
 // A choice, and its unit with any space before that. A bare number's unit is empty.
 table Listed | text: Str   | unit: Str? {
   zero       | "0"         | ""
