@@ -22,6 +22,7 @@ pub table BadLimits | message: Str {
   not_numbers       | "each end of a range has to be a number"
   mixed_units       | "the limits have units that don't convert to each other"
   shared_exponent   | "the upper end has an exponent, so give the lower end its own exponent or unit, as in 1E15~5E15"
+  choices_exponent  | "the last choice has an exponent, so give each number that shares its unit its own exponent, as in 1E15 | 5E15 /cm2"
   backward          | "the lower limit is above the upper one"
   same_number       | "two choices are the same number, so list it once, or begin labels with a letter, as in v2.1 | v2.10"
 }
@@ -44,15 +45,18 @@ pub fn Setting.parse(name: Str, limits: Str) -> Setting {
   }
 }
 
+// The 1 in 1~5E15, or in 1 | 5E15 /cm2, may mean 1 or 1E15. Zero is the same either way.
+fn might_share_exponent(text: Str, last: Str) -> Bool {
+  if units.has_exponent(text) or not units.has_exponent(last) { return false }
+  Quantity.parse(text) is some(number) and number.is_bare() and number.amount != Ratio(0)
+}
+
 fn parse_range(name: Str, low_text: Str, high_text: Str) -> Setting {
   low = Quantity.parse(low_text) else fail BadLimits.not_numbers
   high = Quantity.parse(high_text) else fail BadLimits.not_numbers
   shares_unit = low.is_bare()
   if not shares_unit and low.unit.dimension != high.unit.dimension { fail BadLimits.mixed_units }
-
-  // 1~5E15 may begin at 1 or at 1E15. Zero is the same either way.
-  lacks_exponent = units.has_exponent(high_text) and not units.has_exponent(low_text)
-  if lacks_exponent and shares_unit and low.amount != Ratio(0) { fail BadLimits.shared_exponent }
+  if might_share_exponent(low_text, high_text) { fail BadLimits.shared_exponent }
 
   lowest = if shares_unit { high.unit.amount_of(low.amount) } else { low.amount }
   if not lowest.is_at_most(high.amount) { fail BadLimits.backward }
@@ -75,6 +79,7 @@ fn with_shared_unit(take choices: List<Text>) -> List<Text> {
   if Unit.named(unit) is none { return choices }  // The space in 5 x10^3W is inside its number.
   with_units = choices.filter(text => Quantity.parse(text) is not none and not is_bare_number(text))
   if with_units != [last] { return choices }
+  if choices.any(text => might_share_exponent(text, last)) { fail BadLimits.choices_exponent }
   choices.map(text => if is_bare_number(text) { "{text} {unit}" } else { copy text })
 }
 

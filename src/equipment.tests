@@ -268,7 +268,13 @@ test "choices read as if each bare number had the unit that only the last one ha
       choice => "{choice.text}{if choice.unit == "" { shared } else { "" }}"
     )
 
-    setting = Setting.parse("x", "{first.text} | {middle.text} | {last.text}")
+    limits = "{first.text} | {middle.text} | {last.text}"
+    if shared == " rpm" and [first, middle].has(:thirty) {  // 30 | 3e3 rpm might mean 30e3.
+      expect Setting.parse("x", limits) fails BadLimits.choices_exponent
+      continue
+    }
+
+    setting = Setting.parse("x", limits)
     expect setting == Setting.parse("x", meant.join(" | "))
     expect setting.stated_texts().all(text => meant.has(text))
     for text in meant { expect setting.allows(setting.read(text)) }
