@@ -1474,3 +1474,16 @@ test "choices such as 1 | 2 | 5E15 /cm2 stop the run" {
     "confounds: line 1: the last choice has an exponent, so give each number that shares its unit its own exponent, as in 1E15 | 5E15 /cm2",
   ]
 }
+
+test "a range with a dash stops the run" {
+  lot = """
+    setting temp: 200-450 C
+    recipe r: temp=300C
+    wafer A = r
+    """
+  expect run_on(lot) == 2
+  expect Stdout.out == ""
+  expect Log.lines == [
+    "confounds: line 1: the only choice looks like a range, so write a range with .. as in 200 .. 450 C",
+  ]
+}
