@@ -325,3 +325,38 @@ test "limits mean the same however a power of ten is written" {
   expected = meaning_of(limits.replace("@", "E{exponent}"))
   for power in powers_of_ten(exponent) { expect meaning_of(limits.replace("@", power)) == expected }
 }
+
+// The ends that a range might have, from the lowest to the highest.
+table End       | text: Str | has_exponent: Bool {
+  negative      | "-20"     | false
+  tiny_negative | "−1E−6"   | true
+  zero          | "0"       | false
+  tiny          | "5x10^-5" | true
+  fraction      | ".5"      | false
+  whole         | "200"     | false
+  huge          | "5E15"    | true
+}
+
+test "a lone choice is refused just if a dash in it could be a range's" (low: End, high: End) {
+  for unit in ["", " C", "W", " cm-2", " s⁻¹"] {
+    for own_unit in ["", unit] {
+      is_ambiguous = high.has_exponent and not low.has_exponent and own_unit == "" and low != :zero
+      for dash in ["-", " - ", "−", "\u{2010}", "\u{2013}", " \u{2014} ", "\u{2015}"] {
+        choice = "{low.text}{own_unit}{dash}{high.text}{unit}"
+        if Int(low) <= Int(high) and not is_ambiguous {
+          expect complaint_about(choice) is some(message) and message.contains("a range with ..")
+        } else {
+          expect limits_of(choice) == choice
+        }
+
+        expect limits_of("{choice} | off") == "{choice} | off"
+      }
+    }
+  }
+}
+
+test "other choices with a dash stay as they are" {
+  limits =
+    each("1E-6 Torr", "1E-6", "1E15 cm-2", "-5 V", "-", "n-type", "1W-2V", "1-2-3", "1-2 | 3-4")
+  expect limits_of(limits) == limits
+}
