@@ -39,6 +39,7 @@ None.
 - A number's exponent is at most 999 either way, since it's expanded exactly. Numbers have no thousands separators. In a quantity, a typeset minus or a dash reads as `-`.
 - A raised exponent may have a plain sign, as in `5x10-³`. A number can't have two exponents, as in `1E3x10^2`.
 - A bare choice has to be written as it's listed even if it has a power of ten, so with `1E3 | 2E3`, both `1e3` and `1x10^3` are unreadable.
+- A choice that's listed twice is still a setting's only one, so `1-2 | 1-2` stops the run as `1-2` does. So does `0-.5`, since `0 .. .5` is a range.
 - A choice is printed just as the limits list it, with any unit that it shares.
 - In a suggested wafer's line, a value whose digits would never end in its setting's unit is printed in a unit in which they do, which may not be the one that was written. So with limits in mTorr, 0.2 mbar is suggested as 20 Pa.
 - A line ends at LF, CR LF, CR or any other of Unicode's line breaks, such as a word processor's, and so does a comment.

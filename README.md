@@ -96,6 +96,8 @@ A power of ten can be written as `5E-6`, `5x10^-6` or `5x10⁻⁶`. The times si
 
 A range's ends share a unit but never an exponent. If the upper end has an exponent, the lower end needs its own exponent or unit, unless it's zero. So `1~5E15 /cm2` stops the run, while `1E15~5E15 /cm2` and `0~5E15 /cm2` are read, and `1 /cm2 ~ 5E15 /cm2` really begins at 1.
 
+A dash doesn't make a range. If a setting's only choice would be a valid range with `..` for one of its dashes, as `200-450 C` would, the run stops. `1E-6 Torr`, `1E15 cm-2` and `1-2 | 3-4` are read as choices.
+
 If only the last choice has a unit, and a space comes before that unit, every bare number among the choices takes it. So `30 | 60 | 90 s` reads and prints as `30 s | 60 s | 90 s`, and `time=60` then has no unit. `off | 50 | 100 W` shares its unit too, while `1 | 2 | 2A` and `30 | 60 s | 1 min` don't. Any one word counts as a unit, even in `1 | 2 | 3 spare`. If the last choice has an exponent, each number that takes its unit needs its own, unless it's zero. So `1 | 2 | 5E15 /cm2` stops the run, while `0 | 1E15 | 5E15 /cm2` is read.
 
 A number with no unit may be a label, so it has to be written as its choice is. With `2.9 | 2.10`, `mask=2.1` is unreadable. `mask=2.2` equals neither choice, so it's only outside the limits, and is compared as a number: an unlisted 2.2 and 2.20 count as the same. Quantities with units match by amount.

@@ -23,6 +23,7 @@ pub table BadLimits | message: Str {
   mixed_units       | "the limits have units that don't convert to each other"
   shared_exponent   | "the upper end has an exponent, so give the lower end its own exponent or unit, as in 1E15~5E15"
   choices_exponent  | "the last choice has an exponent, so give each number that shares its unit its own exponent, as in 1E15 | 5E15 /cm2"
+  dashed_range      | "the only choice looks like a range, so write a range with .. as in 200 .. 450 C"
   backward          | "the lower limit is above the upper one"
   same_number       | "two choices are the same number, so list it once, or begin labels with a letter, as in v2.1 | v2.10"
 }
@@ -62,6 +63,18 @@ fn parse_range(name: Str, low_text: Str, high_text: Str) -> Setting {
   if not lowest.is_at_most(high.amount) { fail BadLimits.backward }
   unit = if shares_unit { high.unit } else { low.unit }
   Setting { name, unit, limits: :range(Range { low: lowest, high: high.amount }) }
+}
+
+// Whether the text would be a valid range with .. in place of one of its dashes.
+fn is_dashed_range(written: Str) -> Bool {
+  text = units.with_plain_minus(written)
+  for at, byte in text.bytes {
+    if byte != '-' { continue }
+    _ = parse_range("", text[..at].trim(), text[at + 1..].trim()) catch _ { continue }
+    return true
+  }
+
+  false
 }
 
 // `quantity` is what the text reads as, if anything.
@@ -110,6 +123,7 @@ fn parse_choices(name: Str, limits: Str) -> Setting {
     choices.push(Choice { text, quantity, value })
   }
 
+  if choices is [only] and is_dashed_range(only.text) { fail BadLimits.dashed_range }
   unit: Unit? = if are_alike and quantities.first() is some(first) { first.unit } else { none }
   Setting { name, unit, limits: :one_of(choices) }
 }
