@@ -1487,3 +1487,59 @@ test "a range with a dash stops the run" {
     "confounds: line 1: the only choice looks like a range, so write a range with .. as in 200 .. 450 C",
   ]
 }
+
+test "a list of wafers over 40 columns wide doesn't widen the other effects" {
+  lot = """
+    setting power: 0 .. 600 W
+    measure depth: nm
+    recipe r: power=100W
+    wafer LOT27-0001 = r
+    wafer LOT27-0002 = r
+    wafer LOT27-0003 = r
+    wafer B1 = r: power=200W
+    wafer C01 = r: power=300W
+    result LOT27-0001: depth=99nm
+    result LOT27-0002: depth=100nm
+    result LOT27-0003: depth=101nm
+    result B1: depth=104nm
+    result C01: depth=120nm
+    """
+  expect run_on(lot) == 0
+  expect Stdout.out == """
+    5 wafers compared, 0 left out
+
+    Full settings
+      wafer       recipe  power
+      LOT27-0001  r       100 W
+      LOT27-0002  r       100 W
+      LOT27-0003  r       100 W
+      B1          r       200 W
+      C01         r       300 W
+
+    Repeats, with the same full settings
+      LOT27-0001, LOT27-0002, LOT27-0003
+
+    Fair comparisons
+      power  100 W vs 200 W  LOT27-0001, LOT27-0002, LOT27-0003 vs B1
+      power  100 W vs 300 W  LOT27-0001, LOT27-0002, LOT27-0003 vs C01
+      power  200 W vs 300 W  B1 vs C01
+
+    Tangled settings
+      None.
+
+    Results
+      wafer       depth
+      LOT27-0001  99 nm
+      LOT27-0002  100 nm
+      LOT27-0003  101 nm
+      B1          104 nm
+      C01         120 nm
+
+    Effects on depth
+      power  100 W to 200 W  LOT27-0001, LOT27-0002, LOT27-0003 vs B1  +4 nm   ± 4.965 nm  within noise
+      power  100 W to 300 W  LOT27-0001, LOT27-0002, LOT27-0003 vs C01  +20 nm  ± 4.965 nm  beyond noise
+      power  200 W to 300 W  B1 vs C01                                 +16 nm  ± 6.081 nm  beyond noise
+      Noise among repeats: 1 nm (standard deviation, df 2)
+
+    """
+}
