@@ -591,6 +591,36 @@ test "the printed effects agree with a plain model" (study: Study) {
   expect lines_under("Effects on peak", report_on(study.text())) == study.effect_lines()
 }
 
+// A measured wafer, whose name is lengthened by letters that are one or two columns wide.
+type Letters = Size where it <= 20
+data Named { level: Level, letters: Letters, is_hangul: Bool, depth: i8 }
+type NamedWafers = List<Named> where it.size <= 10
+
+test "each column of effects is as wide as its entries, but for long lists" (wafers: NamedWafers) {
+  var text = "setting a: 0 .. 100\nsetting 온도: 0 .. 1\nmeasure depth\nrecipe r\n"
+  for at, wafer in wafers {
+    name = "W{at}{(if wafer.is_hangul { "가" } else { "a" }).repeat(wafer.letters)}"
+    text.add("wafer {name} = r: a={[5, 10, 100, 5][wafer.level]}, 온도={wafer.level / 3}\n")
+    text.add("result {name}: depth={wafer.depth}\n")
+  }
+
+  body = report_on(text).cut_text("Effects on depth\n").1 else ""
+  lines = body.cut_text("  Noise among").0.lines()
+  rows = lines.map(
+    line => line.split_text("  ").map(cell => copy cell.trim()).filter(cell => cell != "")
+  )
+  for at, row in rows {
+    var expected = ""
+    for column, cell in row {
+      widths = rows.map(other => unicode.display_width(other[column]))
+      widest = widths.filter(width => column != 2 or width <= 40).max() else 0
+      expected.add("  {unicode.pad_end(cell, widest)}")
+    }
+
+    expect lines[at] == expected.trim_end()
+  }
+}
+
 test "the units of the results change nothing in the report" (study: Study, scale: Scale) {
   rewritten = Study { ..study, trials: study.trials.map(trial => Trial { ..trial, scale }) }
   expect report_on(rewritten.text()) == report_on(study.text())
