@@ -162,6 +162,7 @@ Effects on thickness
 Results are read as overrides are, with the same units and the same rule on comments, but have no limits. A wafer's result lines count as one list, so each measurement can be given only once. Any problem leaves out all of that wafer's results, and the first is listed under "Left out". The wafer itself is still compared. Results for a wafer that isn't compared are listed there too. A measurement with no usable result isn't printed.
 
 - Each fair comparison that's measured on both sides has a line, which goes from the lower value to the higher. Choices rank as they're listed, below any unlisted value.
+- The column of wafers is padded only to its widest entry of at most 40 columns. A wider one is printed whole, with two spaces after it.
 - The change is the second side's mean minus the first's.
 - The noise s is pooled over all groups of repeats, paired or not. Its df adds up each measured group's measured wafers less one, and s² is the sum of squared distances from each group's own mean, divided by df. If df or s is zero, the noise is unknown, and lines end at the change.
 - The margin is t × s × √(1/a + 1/b), for sides with a and b measured wafers. For df 1 to 5, t is 12.71, 4.30, 3.18, 2.78 and 2.57. It's 2.45 from df 6, 2.23 from 10, and 2.09 from 20.

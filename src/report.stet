@@ -155,6 +155,24 @@ fn change_cells(unit: Unit, effects: Effects, pair: Pair) -> List<Text> {
   [signed, "± {unit.write_root(margin.square)}", verdict]
 }
 
+// A list of wafers that's wider than this doesn't widen the other lines of effects.
+const max_padded_width = 40
+
+fn effect_lines(settings: [Setting], unit: Unit, effects: Effects) -> List<Text> {
+  pairs = in_printed_order(effects.runs.pairs)
+  changes = aligned(pairs.map(pair => change_cells(unit, effects, pair)))
+  var rows = pairs.map(pair => pair_cells(settings, effects.runs, pair, "to"))
+
+  // The wafers are the last cell, which `aligned` doesn't pad, so each change is joined to them.
+  widths = rows.map(row => unicode.display_width(row[2]))
+  widest = widths.filter(width => width <= max_padded_width).max() else 0
+  for at, change in changes {
+    rows[at][2] = "{unicode.pad_end(rows[at][2], widest)}  {change}"
+  }
+
+  aligned(rows)
+}
+
 fn noise_text(unit: Unit, noise: Noise?) -> Text {
   known = noise else return "unknown"
   "{unit.write_root(known.variance)} (standard deviation, df {known.df})"
@@ -166,10 +184,7 @@ fn effects_section(experiment: Experiment, runs: Runs, column: Column) -> Text {
   settings = experiment.settings
   unit = column.measurement.unit
   effects = Effects(experiment, runs, column.amounts)
-  var lines = aligned(in_printed_order(effects.runs.pairs).map(pair => {
-    pair_cells(settings, effects.runs, pair, "to") + change_cells(unit, effects, pair)
-  }))
-
+  var lines = effect_lines(settings, unit, effects)
   lines.push("Noise among repeats: {noise_text(unit, effects.noise)}")
   if not effects.unknown.is_empty() {
     names = effects.unknown.map(at => copy settings[at].name)

@@ -48,3 +48,15 @@ test "$(grep -c ' +25.43 nm  ± 25.42 nm  beyond noise$' out)" = 500
 test "$(grep -c ' +25.42 nm  ± 25.42 nm  within noise$' out)" = 499
 grep -q ' W0, again vs W1  *+24.42 nm  ± 22.01 nm  beyond noise$' out
 grep -qx '  Effect unknown for: p1, p2, p3' out
+
+# 1,000 repeats of a baseline widen only the 500 effects that they're in, of 125,250.
+awk 'BEGIN {
+  print "setting power: 0 .. 600 W\nmeasure depth: nm\nrecipe r"
+  for (w = 0; w < 1500; w++) {
+    printf "wafer LOT27-%04d = r: power=%dW\n", w, w < 1000 ? 0 : w - 999
+    printf "result LOT27-%04d: depth=%dnm\n", w, w
+  }
+}' | "$PROGRAM" > out
+grep '^  power .* to ' out > effects
+test "$(wc -l < effects)" = 125250
+test "$(awk 'length > 100' effects | wc -l)" = 500
