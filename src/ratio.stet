@@ -140,16 +140,16 @@ fn power_of_ten(exponent: Size) -> Nat { Nat.from_u64(10).pow(exponent) }
 // square root. Unless it's zero, each is at least one over the denominator, which has at most one
 // digit for every three bits.
 fn Ratio.places_for_rounding(self, kept: Digits) -> Size {
-  claim ten_to(result) >= 10_000 * @bottom()
+  claim ten_to(result) >= ten_to(kept) * @bottom()
 
-  proof three_bits_fit_a_digit(@denominator.bit_length())
+  proof three_bits_fit_a_digit(@denominator.bit_length(), kept)
   @denominator.bit_length().ceil_div(3) + kept
 }
 
 // Rounds a number that was cut off at `places` decimal places. A half goes the same way as anything
 // above it, so the digits that were cut off can't matter.
 fn round_cut_off(is_negative: Bool, digits: Nat, places: Size, kept: Digits) -> Ratio {
-  spec size = if digits.value() == 0 { 0 } else { rounded_digits(digits.value()) }
+  spec size = if digits.value() == 0 { 0 } else { rounded_digits(digits.value(), kept) }
   claim result.equals(if is_negative { -size } else { size }, ten_to(places))
 
   if digits.is_zero() { return Ratio(0) }
@@ -160,29 +160,30 @@ fn round_cut_off(is_negative: Bool, digits: Nat, places: Size, kept: Digits) -> 
 
 spec data Place { up: Int, down: Int }  // A digit there is worth 10^up / 10^down.
 
-// The place is that of the fourth significant digit of `exact`, or a later one, and this number is
-// off by at most a half there.
-spec fn Ratio.is_right_at(self, exact: Ratio, place: Place) -> Bool {
+// The place is that of the last significant digit that's kept of `exact`, or a later one, and this
+// number is off by at most a half there.
+spec fn Ratio.is_right_at(self, exact: Ratio, kept: Int, place: Place) -> Bool {
   error = (@top() * exact.bottom() - exact.top() * @bottom()).abs()
   place.up >= 0
     and place.down >= 0
-    and 1000 * ten_to(place.up) * exact.bottom() <= exact.top().abs() * ten_to(place.down)
+    and ten_to(kept - 1) * ten_to(place.up) * exact.bottom()
+      <= exact.top().abs() * ten_to(place.down)
     and 2 * error * ten_to(place.down) <= ten_to(place.up) * @bottom() * exact.bottom()
 }
 
-spec fn Ratio.is_right_to_four_digits(self, exact: Ratio) -> Bool {
+spec fn Ratio.is_right_to_digits(self, exact: Ratio, kept: Int) -> Bool {
   if exact.top() == 0 { return @top() == 0 }
-  any place: Place { @is_right_at(exact, place) }
+  any place: Place { @is_right_at(exact, kept, place) }
 }
 
 // Rounds to `kept` significant digits, with halves away from zero.
 pub fn Ratio.rounded(self, kept: Digits = usual_digits) -> Ratio {
-  claim result.is_right_to_four_digits(self)
+  claim kept >= 4 and result.is_right_to_digits(self, kept)
 
   places = @places_for_rounding(kept)
   scaled = divide(@numerator.magnitude.mul(power_of_ten(places)), @denominator).quotient
   nearest = round_cut_off(@numerator.negative, scaled, places, kept)
-  proof rounding_is_right(self, nearest, scaled.value(), places)
+  proof rounding_is_right(self, nearest, scaled.value(), places, kept)
   nearest
 }
 

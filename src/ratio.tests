@@ -67,6 +67,7 @@ test rounded_text {
 }
 
 expect Ratio(-2, 3).rounded().decimal() == "-0.6667"
+expect Ratio(-2, 3).rounded(7).decimal() == "-0.6666667"
 expect Ratio(1, 7).rounded().decimal() == "0.1429"
 expect Ratio(0).rounded_root().decimal() == "0"
 expect Ratio(2).rounded_root().decimal() == "1.414"
