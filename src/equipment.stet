@@ -1,5 +1,5 @@
 // The equipment's settings: the values that each can be given, and its stated limits.
-import ./precision { Reading }
+import ./precision
 import ./ratio { Digits, Ratio }
 import ./units { Quantity, Unit }
 
@@ -159,21 +159,24 @@ pub fn amount_for(unit: Unit, parsed: Quantity?) -> Ratio {
 
 // Returns this setting with the digits that it takes to print these values and its limits in order.
 pub fn Setting.fitted_to(self, values: [Value]) -> Setting {
+  claim result == Setting { ..self, digits: result.digits }
+
   unit = @unit else return self
   stated: List<Value> = match @limits {
     :range(range) => [:amount(range.low), :amount(range.high)]
     :one_of(choices) => choices.map(choice => copy choice.value)
   }
 
-  var readings = List<Reading>()
+  var readings = Set<Ratio>(), unrounded = Set<Ratio>()
   for value in Set.of(stated + values) {
     :amount(amount) = value else continue
-    exact = unit.reading_of(amount)
+    reading = unit.reading_of(amount)
     is_choice = @limits is :one_of(_) and stated.has(value)
-    readings.push(Reading { exact, is_rounded: not is_choice and exact.decimal() is none })
+    if is_choice or reading.decimal() is not none { unrounded.add(reading) }
+    readings.add(reading)
   }
 
-  Setting { ..self, digits: precision.fewest_digits(readings) }
+  Setting { ..self, digits: precision.fewest_digits(readings, unrounded) }
 }
 
 fn Setting.write_with(self, value: Value, write_amount: fn(Unit, Ratio) -> Text) -> Text {

@@ -231,6 +231,11 @@ pub fn expand(notebook: Notebook) -> Experiment {
   // No wafer goes missing: each is either compared or reported.
   claim result.wafers.size + result.wafers_left_out.size == notebook.wafers.size
 
+  // Choosing a setting's digits leaves its unit and its limits as they were stated.
+  claim result.settings.size == notebook.settings.size and every at, stated in notebook.settings {
+    result.settings[at] == Setting { ..stated, digits: result.settings[at].digits }
+  }
+
   experiment = expand_records(Records(notebook))
   settings = List.filled_by(experiment.settings.size, at => {
     experiment.settings[at].fitted_to(experiment.wafers.map(wafer => copy wafer.values[at]))

@@ -130,8 +130,6 @@ pub fn Ratio.is_at_most(self, other: Ratio) -> Bool {
   times(@numerator, other.denominator).compare(times(other.numerator, @denominator)) <= 0
 }
 
-pub fn Ratio.is_below(self, other: Ratio) -> Bool { not other.is_at_most(self) }
-
 spec fn ten_to(exponent: Int) -> Int { big.power(10, exponent) }
 
 fn power_of_ten(exponent: Size) -> Nat { Nat.from_u64(10).pow(exponent) }
