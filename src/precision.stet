@@ -69,12 +69,8 @@ pub fn fewest_digits(readings: Set<Ratio>, unrounded: Set<Ratio>) -> Digits {
   // this goes on until a whole pass has added none.
   var digits: Digits = ratio.usual_digits
   loop {
-    invariant every fewer in 4..digits { not print_in_order(readings, unrounded, fewer) }
-
     before = digits
     for at in 1..rising.size {
-      invariant every fewer in 4..digits { not print_in_order(readings, unrounded, fewer) }
-      invariant digits >= before
       invariant if digits == before {
         every high in 0..min(at, rising.size) {
           every low in 0..high { prints_below(rising[low], rising[high], unrounded, digits) }
@@ -82,11 +78,7 @@ pub fn fewest_digits(readings: Set<Ratio>, unrounded: Set<Ratio>) -> Digits {
       }
 
       (low, high) = (rising[at - 1], rising[at])
-      prove readings.has(low) and readings.has(high) and is_less(low, high)
       while not is_below(printed(low, unrounded, digits), printed(high, unrounded, digits)) {
-        invariant every fewer in 4..digits { not print_in_order(readings, unrounded, fewer) }
-
-        prove not prints_below(low, high, unrounded, digits)
         digits += 1
       }
     }

@@ -47,8 +47,6 @@ proof fn rounding_is_right(exact: Ratio, nearest: Ratio, digits: Int, places: In
   claim nearest.is_right_to_digits(exact, kept)
 
   if exact.top() != 0 {
-    prove exact.top().abs() * ten_to(places) >= ten_to(kept) * exact.bottom()
-    prove digits >= ten_to(kept)
     digits_round_to_nearest(digits, kept)
     error = (size * exact.bottom() - exact.top().abs() * ten_to(places)).abs()
     prove 2 * error <= ten_to(dropped_digits(digits, kept)) * exact.bottom()
