@@ -170,6 +170,11 @@ Results are read as overrides are, with the same units and the same rule on comm
 - Changes, margins and noise are differences in the declared unit, rounded to four significant digits, with halves away from zero.
 - "Effect unknown for" names the settings that vary but have no line.
 
+## Limits
+- A suggestion knows only the stated limits, so it may use one such as 0 W. Check that it makes sense before you run it.
+- The noise assumes that all groups of repeats spread alike. If they don't, quiet repeats can make a noisy comparison look beyond noise.
+- A temperature is never read as a difference. With `measure rise: K`, a result of `5C` is 278.15 K.
+
 ## What's proved
 The proofs cover the runs that finish, and don't rule out a crash. Every rule below also relies on these jobs, which are only tested:
 
@@ -212,21 +217,23 @@ The numbers in the headings are those of the rules in NOTES.md.
 - A result can be converted if its unit is of its measurement's kind, and not otherwise. Converting it rounds nothing. That the whole report is the same in any units is only tested.
 - Comparing a change with its margin rounds nothing. Working out the change, the noise and the margin, rounding the last two for printing, and choosing which side comes first are only tested.
 
-**Printed values (13)**
-- A setting's value or a result is converted to its printed unit with nothing lost. If it's then rounded, it's off by at most a half in its fourth significant digit. Choosing the unit, deciding whether to round, and writing out the digits are only tested.
+**Printed values (13, 15)**
+- A setting's value or a result is converted to its printed unit with nothing lost. If it's then rounded, it's off by at most a half in the last significant digit that's kept, and at least four are kept. Choosing the unit, deciding whether to round, and writing out the digits are only tested.
+- Among the amounts that were gathered for a setting, the number of digits that's chosen leaves every smaller one less than every larger one, and no fewer, from four up, would do. Choosing it changes neither the setting's unit nor its limits. Gathering the compared values and the limits, and using those digits throughout the report, are only tested.
 
 ## What's checked as it runs
-The program stops if the C code names a key that doesn't exist, or if a wafer or a recipe doesn't have one place for each setting. Only a bug could cause either.
+The program stops if the C code names a key that doesn't exist, if a wafer or a recipe doesn't have one place for each setting, or if a setting's amounts aren't in order once they've been sorted. Only a bug could cause any of those.
 
 ## What's only tested
 - Reading the file, its numbers and its limits, and the C code. Splitting overrides, reading limits and following chains of recipes from the file's text are each compared with a plain model on generated input, and so are finding the wafers among comments and line endings, and finding the comments that look like overrides.
 - That choices with different digits are told apart or refused, that a bare number has to be written as its choice is, that equal quantities are the same choice, that choices share a unit, and that a choice is printed as it's listed.
+- That a power of ten is the same amount however it's written (16), and which choices stop the run for an exponent or a dash. Each is tried on generated input.
 - The table of units. Every spelling of every unit is in a test, as is that an amount that's written for a suggestion reads back the same.
-- That a value is printed in full if its digits end in its unit (14), and otherwise as the nearest four digits. Generated amounts are tried between every two units that convert.
+- That a value is printed in full if its digits end in its unit (14), and otherwise as the nearest digits. Generated amounts are tried at four digits between every two units that convert, and whole reports on very close values are compared with a plain model's.
 - Printing. The printed pairs, repeats, tangles, values with no fair comparison and warnings, and which wafers are left out, are compared with a plain model's on generated files. So are the tangles and those values for every way that three wafers can differ in four settings.
 - That a suggested wafer's printed line reads back as that wafer. The lines are pasted back into generated files that have units, inherited recipes and values outside the limits, and into files with odd names, units and choices. On the generated files, the next report has to call tangled just the settings that the first one warned of.
 - That the suggestions take at most one wafer for each tangled setting, if the recorded wafers are within the limits. They aren't always the fewest possible.
-- The printed effects, with their order, changes, margins, noise and verdicts, are compared with a plain model's on generated files. So is gathering a wafer's result lines into one list. Rounding is tried on each side of a half.
+- The printed effects, with their order, changes, margins, noise, verdicts and padding, are compared with a plain model's on generated files. So is gathering a wafer's result lines into one list. Rounding is tried on each side of a half.
 - That results, readable or not, change nothing else in the report (11), and that writing them in other units changes nothing at all (12). Both are tried on generated files.
 
-Every two wafers are compared, so the time grows with the square of their number. With 30 settings, 1,000 wafers take under a second and 5,000 about 10 s. Each fair pair has a line, so 2,000 wafers that all differ in just one setting print 2 million lines, and need about 650 MB. A measurement on all of them adds as many lines again, which takes about six times as long and 1.1 GB.
+Every two wafers are compared, so the time grows with the square of their number. With 30 settings, 1,000 wafers take under a second and 5,000 about 10 s. Each fair pair has a line, so 2,000 wafers that all differ in just one setting print 2 million lines, and need about 650 MB. A measurement on all of them adds as many lines again, which takes about six times as long and up to 1 GB.
