@@ -1,10 +1,5 @@
 # Notes
 
-## Open questions
-- Should `5x10-5Torr` and `5x10^(-5)Torr` be powers of ten, or be refused? Their exponents are neither raised nor straight after a `^`, so for now all that follows the 5 is an unknown unit, as in the label `5x10mm`. So `1E-6 ~ 5x10-5Torr` can get a wafer suggested at `1e-6 x10-5Torr`.
-- Should `1 | 2 | 5E15` stop the run? It has no unit to share, so for now it's read as 1, 2 and 5E15.
-- Should `1-5E15 /cm2` and `450-200 C` stop the run? Neither would be a valid range with `..`, so for now each is a setting's only choice, and wafers with other values are left out.
-
 ## Rules that must always hold
 1. Two wafers are called a fair pair only if their full settings differ in exactly one place, and no such pair is missed.
 2. The same quantity is the same setting in whatever unit I write it, and different quantities are never rounded together.

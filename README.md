@@ -174,6 +174,9 @@ Results are read as overrides are, with the same units and the same rule on comm
 - A suggestion knows only the stated limits, so it may use one such as 0 W. Check that it makes sense before you run it.
 - The noise assumes that all groups of repeats spread alike. If they don't, quiet repeats can make a noisy comparison look beyond noise.
 - A temperature is never read as a difference. With `measure rise: K`, a result of `5C` is 278.15 K.
+- `5x10-5Torr` and `5x10^(-5)Torr` are read as 5 in an unknown unit, so a range that ends in one can get a useless suggestion. Write `5E-5Torr` or `5x10^-5Torr` instead.
+- `1 | 2 | 5E15`, with no unit, is read as 1, 2 and 5E15. If all three have the exponent, write `1E15 | 2E15 | 5E15`.
+- `1-5E15 /cm2` and `450-200 C` are each read as a single choice, so a wafer with any other value is left out. Write `1E15 .. 5E15 /cm2` and `200 .. 450 C` instead.
 
 ## What's proved
 The proofs cover the runs that finish, and don't rule out a crash. Every rule below also relies on these jobs, which are only tested:
