@@ -40,3 +40,14 @@ pub fn powers_of_ten(exponent: Str) -> List<Text> {
 
   powers
 }
+
+// Makes a file whose settings a, b, c and d go from 1 to 5, with a wafer for each word of digits.
+pub fn lot_of(rows: Str) -> Text {
+  var lot = "recipe base\n"
+  for name in ["a", "b", "c", "d"] { lot.add("setting {name}: 1 .. 5\n") }
+  for at, row in rows.words().list() {
+    lot.add("wafer W{at + 1} = base: a={row[..1]}, b={row[1..2]}, c={row[2..3]}, d={row[3..]}\n")
+  }
+
+  lot
+}
