@@ -1,7 +1,10 @@
 // Small experiments for the tests. A row is written as digits, with one for each setting.
 import ./equipment { Value }
 import ./expansion { Row }
+import ./notebook { Notebook }
 import ./ratio { Ratio }
+import ./report
+import ./results { Results }
 
 // With so few levels, generated rows often share values.
 pub type Level = Int where 0 <= it <= 3
@@ -50,4 +53,23 @@ pub fn lot_of(rows: Str) -> Text {
   }
 
   lot
+}
+
+pub fn report_on(text: Str) -> Text {
+  notebook = Notebook.parse(text)
+  experiment = expansion.expand(notebook)
+  report.write(experiment, Results(notebook, experiment.wafers))
+}
+
+// Returns a section's lines, without the spaces that line them up.
+pub fn lines_under(title: Str, printed: Str) -> List<Text> {
+  body = printed.cut_text("\n{title}\n").1 else return []
+  lines = body.cut_text("\n\n").0.lines().map(line => line.words().list().join(" "))
+  lines.filter(line => line != "None.")
+}
+
+// Returns the lines that are suggested for the lot, and the report once they're pasted into it.
+pub fn pasted_back(lot: Str) -> (List<Text>, Text) {
+  suggested = lines_under("Suggested wafers", report_on(lot))
+  (suggested, report_on("{lot}\n{suggested.join("\n")}"))
 }

@@ -16,7 +16,7 @@ pub table Override | text: Str          | setting: Size | level: Int? {
 }
 
 pub type Overrides = List<Override> where it.size <= 3
-pub type Lot = List<(Bool, Overrides)> where it.size <= 10
+pub type Wafers = List<(Bool, Overrides)> where it.size <= 10
 
 // Returns the wafer's level of each setting, or none if it has to be left out.
 pub fn model_levels(is_hot: Bool, overrides: [Override]) -> [Int; 3]? {

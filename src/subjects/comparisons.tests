@@ -1,6 +1,8 @@
 // Repeats, fair comparisons and the values that are in none.
+import ../helpers { lines_under, report_on }
 import ../main { run_on }
-import ../models/pairs { Lot, model_levels, printed_pairs }
+import ../models/lots { Lot, level_texts, names, positions, small_lots }
+import ../models/pairs { Wafers, model_levels, printed_pairs }
 
 with main
 
@@ -33,7 +35,7 @@ test "a file with no wafers has no comparisons" {
     == "0 wafers compared, 0 left out\n\nFair comparisons\n  None.\n\nTangled settings\n  None.\n"
 }
 
-test "the printed pairs agree with a plain model" (lot: Lot) {
+test "the printed pairs agree with a plain model" (lot: Wafers) {
   var text = """
     setting temp: 200 .. 450 C
     setting pressure: 0 .. 2 atm
@@ -62,6 +64,26 @@ test "the printed pairs agree with a plain model" (lot: Lot) {
   for at, wafer in levels {
     expect report.contains("wafer W{at} (line {at + 6})") == (wafer is none)
   }
+}
+
+test "the printed repeats and warnings agree with a plain model" (lot: Lot) {
+  rows = lot.rows()
+  var repeated = List<Text>(), outside = List<Text>()
+  for index, row in rows {
+    same = List.filled_by(rows.size, other => other).filter(other => rows[other] == row)
+    if same.size > 1 {
+      repeated.push_unique(same.map(other => "W{other}").join(", "))
+    }
+
+    for at in positions.filter(at => not lot.kinds[at].allows(row[at])) {
+      outside.push("W{index}: {names[at]}")
+    }
+  }
+
+  report = report_on(lot.text())
+  warnings = lines_under("Outside the limits, but still compared", report)
+  expect lines_under("Repeats, with the same full settings", report) == repeated
+  expect warnings.map(line => copy line.cut_text(" is ").0) == outside
 }
 
 test "values that were only ever run together are named" {
@@ -108,4 +130,31 @@ test "values that were only ever run together are named" {
       power  600 W   W4
 
     """
+}
+
+fn check_unpaired(lot: Lot) {
+  rows = lot.rows()
+  var expected = List<Text>()
+  for at in positions {
+    paired = rows.filter(a => rows.any(b => positions.filter(i => a[i] != b[i]) == [at]))
+    if paired.is_empty() { continue }  // It's constant, or else check_tangles expects it.
+    for row in rows {
+      if paired.any(other => other[at] == row[at]) { continue }
+      value = level_texts(lot.kinds[at]).split(';').list()[row[at]]
+      same = List.filled_by(rows.size, other => other).filter(other => rows[other][at] == row[at])
+      expected.push_unique("{names[at]} {value} {same.map(other => "W{other}").join(", ")}")
+    }
+  }
+
+  report = report_on(lot.text())
+  expect lines_under("Values with no fair comparison", report) == expected
+  expect report.contains("Values with no fair comparison") == not expected.is_empty()
+}
+
+test "each value of a setting with a fair pair is in one, or else is named" (lot: Lot) {
+  check_unpaired(lot)
+}
+
+test "each value is in a fair pair or is named, for every three wafers" {
+  for lot in small_lots([:temperature, :pressure, :frequency, :pinned]) { check_unpaired(lot) }
 }

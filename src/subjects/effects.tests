@@ -1,5 +1,8 @@
 // What each fair comparison did to a measurement, with its noise and margin.
+import unicode
+import ../helpers { Level, lines_under, report_on }
 import ../main { run_on }
+import ../models/studies { Study }
 
 with main
 
@@ -66,6 +69,27 @@ test "the results and their effects come before the suggestions" {
       pressure  1200 mTorr vs 900 mTorr  W4 vs S1
 
     """
+}
+
+test "an effect goes from the lower value to the higher, between the means of measured wafers" {
+  report = report_on("""
+    setting gas: Ar | N2
+    setting power: 0 .. 600 W
+    setting tool: A | B
+    measure peak: F
+    recipe r: gas=Ar, power=400W, tool=A
+    wafer W1 = r
+    wafer W2 = r
+    wafer W3 = r
+    wafer W4 = r: power=300W
+    wafer W5 = r: gas=N2
+    result W2: peak=105C
+    result W3: peak=221F
+    result W4: peak=373.15K
+    """)
+  lines = lines_under("Effects on peak", report)
+  expect lines.first() == "power 300 W to 400 W W4 vs W2, W3 +9 °F"
+  expect lines.last() == "Effect unknown for: gas"
 }
 
 test "a verdict is reached before any rounding" {
@@ -323,6 +347,10 @@ test "large changes, margins and noise print with exponents" {
     """
 }
 
+test "the printed effects agree with a plain model" (study: Study) {
+  expect lines_under("Effects on peak", report_on(study.text())) == study.effect_lines()
+}
+
 test "a list of wafers over 40 columns wide doesn't widen the other effects" {
   lot = """
     setting power: 0 .. 600 W
@@ -377,4 +405,34 @@ test "a list of wafers over 40 columns wide doesn't widen the other effects" {
       Noise among repeats: 1 nm (standard deviation, df 2)
 
     """
+}
+
+// A measured wafer, whose name is lengthened by letters that are one or two columns wide.
+type Letters = Size where it <= 20
+data Named { level: Level, letters: Letters, is_hangul: Bool, depth: i8 }
+type NamedWafers = List<Named> where it.size <= 10
+
+test "each column of effects is as wide as its entries, but for long lists" (wafers: NamedWafers) {
+  var text = "setting a: 0 .. 100\nsetting 온도: 0 .. 1\nmeasure depth\nrecipe r\n"
+  for at, wafer in wafers {
+    name = "W{at}{(if wafer.is_hangul { "가" } else { "a" }).repeat(wafer.letters)}"
+    text.add("wafer {name} = r: a={[5, 10, 100, 5][wafer.level]}, 온도={wafer.level / 3}\n")
+    text.add("result {name}: depth={wafer.depth}\n")
+  }
+
+  body = report_on(text).cut_text("Effects on depth\n").1 else ""
+  lines = body.cut_text("  Noise among").0.lines()
+  rows = lines.map(
+    line => line.split_text("  ").map(cell => copy cell.trim()).filter(cell => cell != "")
+  )
+  for at, row in rows {
+    var expected = ""
+    for column, cell in row {
+      widths = rows.map(other => unicode.display_width(other[column]))
+      widest = widths.filter(width => column != 2 or width <= 40).max() else 0
+      expected.add("  {unicode.pad_end(cell, widest)}")
+    }
+
+    expect lines[at] == expected.trim_end()
+  }
 }

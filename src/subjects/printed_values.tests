@@ -1,5 +1,7 @@
 // The units and the digits in which values and results are printed.
+import ../helpers { lines_under, report_on }
 import ../main { run_on }
+import ../models/clusters { Cluster, ranks }
 
 with main
 
@@ -363,4 +365,72 @@ test "a value just over a rounded limit prints as over it, and choices stay as l
       None.
 
     """
+}
+
+test "values that are alike to four digits are different, and so are a value and its limit" {
+  report = report_on("""
+    setting pressure: 5 mTorr .. 50 Pa
+    recipe r
+    wafer W1 = r: pressure=50.001Pa
+    wafer W2 = r: pressure=375mTorr
+    """)
+  expect lines_under("Fair comparisons", report) == ["pressure 375.04 mTorr vs 375 mTorr W1 vs W2"]
+  expect lines_under("Repeats, with the same full settings", report) == []
+  expect lines_under("Full settings", report)
+    == ["wafer recipe pressure", "W1 r 375.04 mTorr", "W2 r 375 mTorr"]
+  expect lines_under("Outside the limits, but still compared", report)
+    == ["W1: pressure is 375.04 mTorr (the limits are 5 mTorr .. 375.03 mTorr)"]
+}
+
+test "only compared values and limits decide the digits, and only those of their own setting" {
+  report = report_on("""
+    setting a: 1 .. 5 min
+    setting b: 1 .. 5 min
+    measure m: min
+    recipe r: a=100s, b=1.667min
+    wafer W1 = r: b=100s
+    wafer W2 = r: a=1.667min, b=100s
+    wafer W3 = r: a=1.6667min, c=1
+    result W1: m=100s
+    result W2: m=1.667min
+    """)
+  expect lines_under("Full settings", report)
+    == ["wafer recipe a", "W1 r 1.6667 min", "W2 r 1.667 min", "On every wafer: b=1.667 min"]
+  expect lines_under("Results", report) == ["wafer m", "W1 1.667 min", "W2 1.667 min"]
+}
+
+// W1 and W2 are told apart by four digits and by six, but not by the five that W3 and W4 need.
+test "a digit that's added for one pair doesn't make another print alike" {
+  report = report_on("""
+    setting t: 1 .. 5 min
+    recipe r
+    wafer W1 = r: t=74.069s
+    wafer W2 = r: t=74.071s
+    wafer W3 = r: t=100s
+    wafer W4 = r: t=1.667min
+    """)
+  expect lines_under("Full settings", report)[1..]
+    == ["W1 r 1.23448 min", "W2 r 1.23452 min", "W3 r 1.66667 min", "W4 r 1.667 min"]
+}
+
+// A report's lines with no padding, apart from the suggested wafers', which are never rounded.
+fn rounded_lines(report: Str) -> List<Text> {
+  lines = report.lines().map(line => line.words().list().join(" "))
+  lines.filter(line => not line.starts_with("wafer S"))
+}
+
+test "a setting prints with the fewest digits that keep its amounts in order" (cluster: Cluster) {
+  values = cluster.values()
+  order = ranks(values)
+  var digits = 4
+  while ranks(values.map(value => cluster.printed(value, digits))) != order { digits += 1 }
+
+  // The same lot with a rank for each amount shows every place where the report prints one.
+  ranked = cluster.text(text => "{order[values.find(text) else panic("it's a value")]} rank")
+  var expected = report_on(ranked)
+  for at, value in values {
+    expected = expected.replace("{order[at]} rank", cluster.printed(value, digits))
+  }
+
+  expect rounded_lines(report_on(cluster.text(text => copy text))) == rounded_lines(expected)
 }

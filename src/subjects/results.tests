@@ -1,5 +1,7 @@
 // Measurements, their results, and the results that are left out.
+import ../helpers { lines_under, report_on }
 import ../main { run_on }
+import ../models/studies { Scale, Study, Trial }
 
 with main
 
@@ -110,4 +112,55 @@ test "the first problem in each wafer's results is reported, in line order" {
       Effect unknown for: power
 
     """
+}
+
+test "results print for every compared wafer and each measurement that has one" {
+  report = report_on("""
+    setting power: 0 .. 600 W
+    measure index
+    measure depth: nm
+    measure base: Torr
+    recipe r: power=300W
+    wafer W1 = r
+    wafer W2 = r
+    wafer W3 = r
+    wafer W4 = r: power=?
+    result W2: base=10Pa, index=1.4600001
+    result W1: base=20mTorr
+    result W3: depth=5nm, index=?
+    result W4: depth=5nm
+    """)
+  expect lines_under("Results", report)
+    == ["wafer index base", "W1 - 0.02 Torr", "W2 1.4600001 0.07501 Torr", "W3 - -"]
+}
+
+test "the units of the results change nothing in the report" (study: Study, scale: Scale) {
+  rewritten = Study { ..study, trials: study.trials.map(trial => Trial { ..trial, scale }) }
+  expect report_on(rewritten.text()) == report_on(study.text())
+}
+
+fn without_results(report: Str) -> List<Text> {
+  sections = report.trim().split_text("\n\n").map(text => copy text.cut_text("\n  result ").0)
+  sections.filter(
+    text => text != "Left out"
+      and not text.starts_with("Results")
+      and not text.starts_with("Effects on")
+  )
+}
+
+// Lines that might be taken to say something about a wafer.
+table Stray      | line: Str {
+  setting_as_key | "result W0: a=1"
+  unreadable     | "result W1: peak=?"
+  comment        | "result W2: # 2, peak=1K, b=1"
+  suggested_name | "result S1: peak=1K"
+  recipe_name    | "result base: peak=1K"
+  left_out_name  | "result broken: peak=1K"
+}
+
+test "results change nothing else in the report" (study: Study, strays: List<Stray>) {
+  others = "wafer noted = base # 2, peak=1K\nwafer broken = base: peak=1K\n"
+  with_results = others + study.text() + strays.map(stray => stray.line).join("\n")
+  expect without_results(report_on(with_results)).join("\n\n")
+    == report_on(others + study.unmeasured_text()).trim()
 }

@@ -1,6 +1,11 @@
 // The suggested wafers, and what the report promises of them.
+import ../expansion
+import ../helpers { lines_under, lot_of, pasted_back, report_on }
 import ../main { run_on }
-import ../helpers { lot_of }
+import ../models/lots { Kind, Lot, names, positions, small_lots }
+import ../notebook { Notebook }
+import ../report { write }
+import ../results { Results }
 
 with main
 
@@ -61,6 +66,63 @@ test "the report says when the limits leave no room" {
     """)
 }
 
+test "a suggestion overrides a value of its recipe that's outside the limits" {
+  report = report_on("""
+    setting temp: 200 .. 450 C
+    setting time: 1 .. 60 s
+    setting gas: Ar | N2
+    recipe hot: temp=773.15K, time=1min, gas=Ar
+    wafer W1 = hot
+    wafer W2 = hot: time=30s, gas=N2
+    """)
+  expect lines_under("Suggested wafers", report) == [
+    "wafer S1 = hot: temp=450 °C, time=30 s, gas=N2",
+    "wafer S2 = hot: temp=450 °C, gas=N2",
+    "wafer S3 = hot: temp=450 °C",
+  ]
+}
+
+test "a printed suggestion is within the limits, with all that it inherits" (lot: Lot) {
+  for line in lines_under("Suggested wafers", report_on(lot.text())) {
+    (header, list) = line.cut(':')
+    for at in positions {
+      if "{list else ""},".cut_text(" {names[at]}=").1 is some(rest) {
+        expect lot.kinds[at].printed.split(';').has(rest.cut(',').0)
+      } else {
+        expect lot.kinds[at].allows(lot.recipe_level(header.ends_with("derived"), at))
+      }
+    }
+  }
+}
+
+// At 150 mTorr, S1 would differ from W1 in both settings.
+test "a suggested value isn't rounded away from the wafer that it pairs with" {
+  (suggested, second_report) = pasted_back("""
+    setting temp: 200 .. 450 C
+    setting pressure: 10 .. 5000 mTorr
+    recipe r: temp=350C, pressure=100mTorr
+    wafer W1 = r: pressure=0.2mbar
+    wafer W2 = r: temp=400C
+    """)
+  expect lines_under("Tangled settings", second_report) == []
+  expect suggested == ["wafer S1 = r: temp=400 °C, pressure=20 Pa"]
+}
+
+// 900.1 mTorr is more than 120 Pa.
+test "a suggested value isn't rounded past its limit" {
+  (suggested, second_report) = pasted_back("""
+    setting temp: 200 .. 450 C
+    setting pressure: 5 mTorr .. 120 Pa
+    recipe r: temp=350C, pressure=1Torr
+    wafer W1 = r
+    wafer W2 = r: temp=400C, pressure=2Torr
+    """)
+  warnings = lines_under("Outside the limits, but still compared", second_report)
+  expect warnings.map(line => copy line.cut(':').0) == ["W1", "W2"]
+  expect suggested
+    == ["wafer S1 = r: temp=400 °C, pressure=120 Pa", "wafer S2 = r: pressure=120 Pa"]
+}
+
 test "adding the suggested lines to the file leaves nothing tangled" (levels: helpers.Levels) {
   lot = lot_of(levels.map(row => row.map(level => "{level + 1}").join("")).join(" "))
   expect run_on(lot) == 0
@@ -71,6 +133,78 @@ test "adding the suggested lines to the file leaves nothing tangled" (levels: he
   report = Stdout.out.utf8_lossy()
   (others, _) = report.cut_text("\nValues with no fair comparison\n")
   expect others.ends_with("Tangled settings\n  None.\n")
+}
+
+fn check_pasting(lot: Lot) {
+  report = report_on(lot.text())
+  suggested = lines_under("Suggested wafers", report)
+  second_report = report_on(lot.text() + suggested.join("\n"))
+  expect lines_under("Left out", second_report) == []
+  expect lines_under("Outside the limits, but still compared", second_report)
+    == lines_under("Outside the limits, but still compared", report)
+
+  tangled = lot.tangled()
+  gained = lines_under("Fair comparisons", second_report)
+    .filter(line => tangled.any(at => line.starts_with(names[at])))
+  expect gained == lines_under("Fair comparisons that they would add", report)
+  for at in tangled {
+    expect gained.any(line => line.starts_with(names[at])) == lot.can_separate(at)
+  }
+
+  stuck = tangled.filter(at => not lot.can_separate(at))
+  expect lines_under("No wafer within the limits can separate", report)
+    == stuck.map(at => "{names[at]} (the limits are 90 s .. 90 s)")
+}
+
+test "pasting the suggestions back gives the comparisons that were promised" (lot: Lot) {
+  check_pasting(lot)
+}
+
+test "pasting them back does so for every three wafers, where the limits are tight" {
+  for lot in small_lots([:pinned, :pinned, :gas, :pressure]) { check_pasting(lot) }
+}
+
+// Pieces of text that mean something to the file's reader, or that printing changes.
+const odd_pieces: List<Text> = [
+  "",
+  "a",
+  "1",
+  " ",
+  "#",
+  "=",
+  ":",
+  "\u{fe50}",
+  "\u{1b}",
+  "\0",
+  "\u{200e}",
+  "\u{ff45}",
+  "\u{301}",
+  "\u{338}",
+]
+
+// In each of these, a suggestion has to print the text that stands for @.
+const odd_lots: List<Text> = [
+  "setting x: 1..5\nsetting y:@|1 W\nrecipe r\nwafer A=r:x=1,y=2W\nwafer B=r:x=2,y=3W",
+  "setting y:@|1 W\nsetting x: 1..5\nrecipe r\nwafer A=r:x=1,y=2W\nwafer B=r:x=2,y=3W",
+  "setting x: 1..5\nsetting y:1@..5@\nrecipe r\nwafer A=r:x=1,y=1@,\nwafer B=r:x=2,y=2@,",
+  "setting x: 1..5\nsetting @:1..5\nrecipe r\nwafer A=r:x=1,@=1\nwafer B=r:x=2,@=2",
+  "setting x: 1..5\nsetting y: 1..5\nrecipe @:x=2,y=1\nwafer A=@:x=1\nwafer B=@:y=2",
+]
+
+test "a suggestion can be pasted back, whatever its names, units and choices are made of" {
+  no_results = Results(Notebook {}, [])
+  (template, first) = (each(odd_lots), each(odd_pieces))
+  for rest in odd_pieces.flat_map(second => odd_pieces.map(third => second + third)) {
+    text = template.replace("@", first + rest)
+    before = expansion.expand(Notebook.parse(text) catch _ { continue })
+    suggested = lines_under("Suggested wafers", write(before, no_results))
+    after = expansion.expand(Notebook.parse("{text}\n{suggested.join("\n")}"))
+    expect after.wafers.size == before.wafers.size + suggested.size
+    expect lines_under("Outside the limits, but still compared", write(after, no_results))
+      == lines_under("Outside the limits, but still compared", write(before, no_results))
+    expect lines_under("Fair comparisons", write(after, no_results)).size
+      >= lines_under("Fair comparisons that they would add", write(before, no_results)).size
+  }
 }
 
 test "the report names the settings that its suggestions would tangle" {
@@ -160,4 +294,59 @@ test "a setting that the suggestions move isn't named if it gets a fair pair" {
       power  400 W vs 300 W    S2 vs S3
 
     """
+}
+
+test "settings that were always outside the limits are tangled by the move inside them" {
+  lot = """
+    setting a: 1 .. 5
+    setting b: 1 .. 5
+    setting c: 1 .. 5
+    setting d: 1 .. 5
+    recipe r: c=9, d=9
+    wafer W1 = r: a=1, b=1
+    wafer W2 = r: a=2, b=2
+
+    """
+  second_lot = lot + lines_under("Suggested wafers", report_on(lot)).join("\n")
+  second_report = report_on(second_lot)
+  expect lines_under("Tangled settings", second_report) == ["c and d always changed together."]
+
+  third_lot = "{second_lot}\n{lines_under("Suggested wafers", second_report).join("\n")}"
+  expect lines_under("Tangled settings", report_on(third_lot)) == []
+}
+
+// The settings that the report calls tangled, without those that they only changed along with.
+fn called_tangled(report: Str) -> List<Size> {
+  subjects = lines_under("Tangled settings", report)
+    .map(line => line.cut_text(" changed ").0.replace(",", ""))
+  positions.filter(at => subjects.any(subject => subject.words().has(names[at])))
+}
+
+fn check_new_tangles(lot: Lot) {
+  title = "Settings that the suggested wafers would tangle"
+  settings = Notebook.parse(lot.text()).settings
+  report = report_on(lot.text())
+  second_report = report_on(lot.text() + lines_under("Suggested wafers", report).join("\n"))
+  var stuck = List<Text>(), added = ""
+  for at in called_tangled(second_report) {
+    line = "{names[at]} (the limits are {settings[at].limits_text()})"
+    if lot.tangled().has(at) { stuck.push(line) } else { added.add("  {line}\n") }
+  }
+
+  expect lines_under("No wafer within the limits can separate", report) == stuck
+  if added.is_empty() {
+    expect not report.contains(title)
+  } else {
+    expect report.ends_with("\n\n{title}\n{added}")
+  }
+}
+
+test "the report names just the settings that the next one calls tangled" (lot: Lot) {
+  check_new_tangles(lot)
+}
+
+test "it names those that the next one calls tangled, for every three wafers" {
+  for lot in small_lots([:temperature, :pinned, :gas, each(Kind.never_met, :pressure)]) {
+    check_new_tangles(lot)
+  }
 }
