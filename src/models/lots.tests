@@ -2,38 +2,91 @@
 // value only as one of four levels, so it shares no arithmetic with the code.
 import ../helpers { Level }
 
-// A kind of setting. Each level has two spellings. `inside` has the levels that the limits allow,
-// and `printed` has all the values within the limits that a suggestion may give.
-pub table Kind | limits: Str              | levels: Str                                      | inside: Str     | printed: Str {
-  temperature  | "200 .. 450 C"           | "150C;423.15K 200C;392F 700F;7e2℉ 500도;773.15K" | "12"            | "200 °C;700 °F;450 °C"
-  pressure     | "5 mTorr ~ 0.5 Torr"     | "20mTorr;.02Torr 10Pa;0.1mbar 1mTorr;1e-3Torr 1atm;760Torr" | "01" | "5 mTorr;20 mTorr;10 Pa;500 mTorr"
-  gas          | "Ar | N2 | 산소 | O2=5%" | "Ar;Ar N2;Ｎ２ 산소;산소 O2=5%;O2=5%"            | "0123"          | "Ar;N2;산소;O2=5%"
-  frequency    | "off | 400 kHz"          | "off;off 2MHz;2e3kHz 0.4MHz;400kHz 1Hz;1.0Hz"    | "02"            | "off;400 kHz"
-  pinned       | "90 s .. 1.5 min"        | "90s;1.5min 1min;60s 2min;120초 1h;60분"         | "0"             | "90 s"
-  never_met    | "7 .. 8"                 | "0;-0 1;1.0 9;+9 10;1e1"                         | ""              | "7;8"
+pub type Kind = temperature | pressure | gas | frequency | pinned | never_met
+
+// `suggestible` has all the values within the limits that a suggested wafer's line may give.
+pub data KindFacts { limits: Text, suggestible: List<Text>, levels: [LevelFacts; 4] }
+
+// An effect goes from the level with the lower rank to the one with the higher.
+pub data LevelFacts { spelled: Text, respelled: Text, printed: Text, rank: Size, is_allowed: Bool }
+
+fn allowed(spelled: Str, respelled: Str, printed: Str, rank: Size) -> LevelFacts {
+  LevelFacts { spelled, respelled, printed, rank, is_allowed: true }
 }
 
-// How the report prints each of the four levels.
-pub table level_texts(kind: Kind) -> Str {
-  :temperature => "150 °C;200 °C;371.1 °C;500 °C"
-  :pressure    => "20 mTorr;75.01 mTorr;1 mTorr;760000 mTorr"
-  :gas         => "Ar;N2;산소;O2=5%"
-  :frequency   => "off;2000 kHz;400 kHz;0.001 kHz"
-  :pinned      => "90 s;60 s;120 s;3600 s"
-  :never_met   => "0;1;9;10"
+fn outside(spelled: Str, respelled: Str, printed: Str, rank: Size) -> LevelFacts {
+  LevelFacts { spelled, respelled, printed, rank, is_allowed: false }
 }
 
-// The four levels, from the lowest to the highest.
-table ranking(kind: Kind) -> Str {
-  :temperature or :gas or :never_met => "0123"
-  :pressure                          => "2013"
-  :frequency                         => "0231"
-  :pinned                            => "1023"
+// All that the models know about a kind of setting.
+pub fn Kind.facts(self) -> KindFacts {
+  match self {
+    :temperature => KindFacts {
+      limits: "200 .. 450 C",
+      suggestible: ["200 °C", "700 °F", "450 °C"],
+      levels: [
+        outside("150C", "423.15K", printed: "150 °C", rank: 0),
+        allowed("200C", "392F", printed: "200 °C", rank: 1),
+        allowed("700F", "7e2℉", printed: "371.1 °C", rank: 2),
+        outside("500도", "773.15K", printed: "500 °C", rank: 3),
+      ],
+    }
+    :pressure => KindFacts {
+      limits: "5 mTorr ~ 0.5 Torr",
+      suggestible: ["5 mTorr", "20 mTorr", "10 Pa", "500 mTorr"],
+      levels: [
+        allowed("20mTorr", ".02Torr", printed: "20 mTorr", rank: 1),
+        allowed("10Pa", "0.1mbar", printed: "75.01 mTorr", rank: 2),
+        outside("1mTorr", "1e-3Torr", printed: "1 mTorr", rank: 0),
+        outside("1atm", "760Torr", printed: "760000 mTorr", rank: 3),
+      ],
+    }
+    :gas => KindFacts {
+      limits: "Ar | N2 | 산소 | O2=5%",
+      suggestible: ["Ar", "N2", "산소", "O2=5%"],
+      levels: [
+        allowed("Ar", "Ar", printed: "Ar", rank: 0),
+        allowed("N2", "Ｎ２", printed: "N2", rank: 1),
+        allowed("산소", "산소", printed: "산소", rank: 2),
+        allowed("O2=5%", "O2=5%", printed: "O2=5%", rank: 3),
+      ],
+    }
+    :frequency => KindFacts {
+      limits: "off | 400 kHz",
+      suggestible: ["off", "400 kHz"],
+      levels: [
+        allowed("off", "off", printed: "off", rank: 0),
+        outside("2MHz", "2e3kHz", printed: "2000 kHz", rank: 3),
+        allowed("0.4MHz", "400kHz", printed: "400 kHz", rank: 1),
+        outside("1Hz", "1.0Hz", printed: "0.001 kHz", rank: 2),
+      ],
+    }
+    :pinned => KindFacts {
+      limits: "90 s .. 1.5 min",
+      suggestible: ["90 s"],
+      levels: [
+        allowed("90s", "1.5min", printed: "90 s", rank: 1),
+        outside("1min", "60s", printed: "60 s", rank: 0),
+        outside("2min", "120초", printed: "120 s", rank: 2),
+        outside("1h", "60분", printed: "3600 s", rank: 3),
+      ],
+    }
+    :never_met => KindFacts {
+      limits: "7 .. 8",
+      suggestible: ["7", "8"],
+      levels: [
+        outside("0", "-0", printed: "0", rank: 0),
+        outside("1", "1.0", printed: "1", rank: 1),
+        outside("9", "+9", printed: "9", rank: 2),
+        outside("10", "1e1", printed: "10", rank: 3),
+      ],
+    }
+  }
 }
 
-pub fn Kind.allows(self, level: Level) -> Bool { @inside.contains("{level}") }
+pub fn Kind.level(self, level: Level) -> LevelFacts { @facts().levels[level] }
 
-pub fn Kind.rank(self, level: Level) -> Size { ranking(self).cut_text("{level}").0.size }
+pub fn Kind.allows(self, level: Level) -> Bool { @level(level).is_allowed }
 
 pub const names: List<Text> = ["a", "b", "c", "d"]
 pub const positions: List<Size> = [0, 1, 2, 3]
@@ -49,8 +102,8 @@ pub data Lot { kinds: [Kind; 4], base: [Written; 4], derived: Overrides, wafers:
 pub fn Lot.list(self, overrides: [Written?]) -> Text {
   positions
     .filter_map(at => overrides[at].map(written => {
-      spellings = @kinds[at].levels.words().list()[written.level].split(';').list()
-      "{names[at]}={spellings[if written.is_respelled { 1 } else { 0 }]}"
+      level = @kinds[at].level(written.level)
+      "{names[at]}={if written.is_respelled { level.respelled } else { level.spelled }}"
     }))
     .join(", ")
 }
@@ -58,7 +111,10 @@ pub fn Lot.list(self, overrides: [Written?]) -> Text {
 pub fn Lot.text(self) -> Text {
   var text = "recipe base: {@list(@base.map(written => some(written)))}\n"
   text.add("recipe derived = base: {@list(@derived)}\n")
-  for at in positions { text.add("setting {names[at]}: {@kinds[at].limits}\n") }
+  for at in positions {
+    text.add("setting {names[at]}: {@kinds[at].facts().limits}\n")
+  }
+
   for at, wafer in @wafers {
     text.add(
       "wafer W{at} = {if wafer.is_derived { "derived" } else { "base" }}: {@list(wafer.overrides)}\n"

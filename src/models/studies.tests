@@ -1,6 +1,6 @@
 // Generated files with results, and a plain model of their effects.
 import ../helpers { Level }
-import ./lots { Kind, Lot, Written, level_texts, names, positions }
+import ./lots { Kind, Lot, Written, names, positions }
 
 // A result is a number of steps of 5 °C above freezing, which each of these scales can write.
 pub table Scale | symbol: Str | step: Int | freezing: Int | fraction: Str {
@@ -93,8 +93,8 @@ fn Study.noise(self) -> (F64, Int)? {
 }
 
 fn Study.effect_line(self, at: Size, low: Side, high: Side) -> Text {
-  texts = level_texts(@kinds[at]).split(';').list()
-  values = "{texts[low.levels[at]]} to {texts[high.levels[at]]}"
+  levels = @kinds[at].facts().levels
+  values = "{levels[low.levels[at]].printed} to {levels[high.levels[at]].printed}"
   wafers = "{low.wafers.join(", ")} vs {high.wafers.join(", ")}"
   change = high.mean() - low.mean()
   sign = if change > float_error { "+" } else if change < -float_error { "-" } else { "" }
@@ -116,7 +116,7 @@ pub fn Study.effect_lines(self) -> List<Text> {
     for index, a in sides {
       for b in sides[index + 1..] {
         if positions.filter(i => a.levels[i] != b.levels[i]) != [at] { continue }
-        is_rising = @kinds[at].rank(a.levels[at]) < @kinds[at].rank(b.levels[at])
+        is_rising = @kinds[at].level(a.levels[at]).rank < @kinds[at].level(b.levels[at]).rank
         lines.push(if is_rising { @effect_line(at, a, b) } else { @effect_line(at, b, a) })
       }
     }

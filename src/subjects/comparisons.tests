@@ -1,7 +1,7 @@
 // Repeats, fair comparisons and the values that are in none.
 import ../helpers { lines_under, report_on }
 import ../main { run_on }
-import ../models/lots { Lot, level_texts, names, positions, small_lots }
+import ../models/lots { Lot, names, positions, small_lots }
 import ../models/pairs { Wafers, model_levels, printed_pairs }
 
 with main
@@ -140,7 +140,7 @@ fn check_unpaired(lot: Lot) {
     if paired.is_empty() { continue }  // It's constant, or else check_tangles expects it.
     for row in rows {
       if paired.any(other => other[at] == row[at]) { continue }
-      value = level_texts(lot.kinds[at]).split(';').list()[row[at]]
+      value = lot.kinds[at].level(row[at]).printed
       same = List.filled_by(rows.size, other => other).filter(other => rows[other][at] == row[at])
       expected.push_unique("{names[at]} {value} {same.map(other => "W{other}").join(", ")}")
     }

@@ -87,7 +87,7 @@ test "a printed suggestion is within the limits, with all that it inherits" (lot
     (header, list) = line.cut(':')
     for at in positions {
       if "{list else ""},".cut_text(" {names[at]}=").1 is some(rest) {
-        expect lot.kinds[at].printed.split(';').has(rest.cut(',').0)
+        expect lot.kinds[at].facts().suggestible.has(rest.cut(',').0)
       } else {
         expect lot.kinds[at].allows(lot.recipe_level(header.ends_with("derived"), at))
       }
