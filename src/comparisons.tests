@@ -1,7 +1,7 @@
-import ./helpers { rows_of }
+import ./helpers { digit_rows }
 
 fn pairs_in(text: Str) -> List<(Int, Int, Int)> {
-  fair_pairs(rows_of(text)).map(pair => (pair.first, pair.second, pair.setting))
+  fair_pairs(digit_rows(text)).map(pair => (pair.first, pair.second, pair.setting))
 }
 
 test pairs_in {

@@ -1,22 +1,38 @@
-// Small experiments for the tests. A row is written as digits, with one for each setting.
+// What several test files share: ways to make small experiments and quantities, and to get a
+// report and read it.
 import ./equipment { Value }
 import ./expansion { Row }
 import ./notebook { Notebook }
 import ./ratio { Ratio }
 import ./report
 import ./results { Results }
+import ./units { Quantity }
 
 // With so few levels, generated rows often share values.
 pub type Level = Int where 0 <= it <= 3
 pub type Levels = List<[Level; 4]> where it.size <= 8
 
-pub fn rows_of(text: Str) -> List<Row> {
+// Each word is a row, with a digit for each setting.
+pub fn digit_rows(text: Str) -> List<Row> {
   text.words().map(word => word.bytes.map(digit => Value.amount(Ratio(Int(digit) - '0'))))
 }
 
-pub fn rows_from(levels: Levels) -> List<Row> {
+pub fn level_rows(levels: Levels) -> List<Row> {
   levels.map(row => row.map(level => Value.amount(Ratio(level))))
 }
+
+// Makes a file whose settings a, b, c and d go from 1 to 5, with a wafer for each word of digits.
+pub fn lot_of(rows: Str) -> Text {
+  var lot = "recipe base\n"
+  for name in ["a", "b", "c", "d"] { lot.add("setting {name}: 1 .. 5\n") }
+  for at, row in rows.words().list() {
+    lot.add("wafer W{at + 1} = base: a={row[..1]}, b={row[1..2]}, c={row[2..3]}, d={row[3..]}\n")
+  }
+
+  lot
+}
+
+pub fn quantity(text: Str) -> Quantity { Quantity.parse(text) else panic("that's a quantity") }
 
 fn raised(exponent: Str) -> Text {
   var text = ""
@@ -44,17 +60,6 @@ pub fn powers_of_ten(exponent: Str) -> List<Text> {
   powers
 }
 
-// Makes a file whose settings a, b, c and d go from 1 to 5, with a wafer for each word of digits.
-pub fn lot_of(rows: Str) -> Text {
-  var lot = "recipe base\n"
-  for name in ["a", "b", "c", "d"] { lot.add("setting {name}: 1 .. 5\n") }
-  for at, row in rows.words().list() {
-    lot.add("wafer W{at + 1} = base: a={row[..1]}, b={row[1..2]}, c={row[2..3]}, d={row[3..]}\n")
-  }
-
-  lot
-}
-
 pub fn report_on(text: Str) -> Text {
   notebook = Notebook.parse(text)
   experiment = expansion.expand(notebook)
@@ -68,8 +73,16 @@ pub fn lines_under(title: Str, printed: Str) -> List<Text> {
   lines.filter(line => line != "None.")
 }
 
-// Returns the lines that are suggested for the lot, and the report once they're pasted into it.
-pub fn pasted_back(lot: Str) -> (List<Text>, Text) {
-  suggested = lines_under("Suggested wafers", report_on(lot))
-  (suggested, report_on("{lot}\n{suggested.join("\n")}"))
+pub data Pasted {
+  first_report: Text,
+  suggested: List<Text>,  // The lines that the first report suggests.
+  lot: Text,              // The file with those lines added.
+  second_report: Text,
+}
+
+pub fn pasted_back(first_lot: Str) -> Pasted {
+  first_report = report_on(first_lot)
+  suggested = lines_under("Suggested wafers", first_report)
+  lot = "{first_lot}\n{suggested.join("\n")}"
+  Pasted { first_report, suggested, lot, second_report: report_on(lot) }
 }

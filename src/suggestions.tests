@@ -1,4 +1,4 @@
-import ./helpers { Level, Levels, rows_from, rows_of }
+import ./helpers { Level, Levels, level_rows, digit_rows }
 import ./tangles
 
 fn tangled_in(rows: [Row], width: Size) -> List<Size> {
@@ -8,7 +8,7 @@ fn tangled_in(rows: [Row], width: Size) -> List<Size> {
 // All three settings have the same limits.
 fn suggested(limits: Str, text: Str) -> Text {
   setting = Setting.parse("x", limits)
-  rows = rows_of(text)
+  rows = digit_rows(text)
   suggestions = suggest(List.filled(3, setting), rows, tangled_in(rows, 3))
   suggestions.map(extra => extra.values.map(value => setting.write(value)).join("")).join(" ")
 }
@@ -53,7 +53,7 @@ fn Allowed.has(self, level: Level) -> Bool { @digits.contains("{level}") }
 
 test "the suggestions separate every setting that can be" (levels: Levels, allowed: [Allowed; 4]) {
   settings = allowed.map(kind => Setting.parse("x", kind.limits))
-  rows = Set.of(rows_from(levels)).keys()
+  rows = Set.of(level_rows(levels)).keys()
   tangled = tangled_in(rows, 4)
   extra = suggest(settings, rows, tangled).map(suggestion => copy suggestion.values)
   remaining = tangled_in(rows + extra, 4)
@@ -73,7 +73,7 @@ test "the suggestions separate every setting that can be" (levels: Levels, allow
 }
 
 test "inside the limits, each wafer separates at least one setting" (levels: Levels) {
-  rows = Set.of(rows_from(levels)).keys()
+  rows = Set.of(level_rows(levels)).keys()
   tangled = tangled_in(rows, 4)
   extra = suggest(List.filled(4, Setting.parse("x", "0..3")), rows, tangled)
   expect extra.size <= tangled.size

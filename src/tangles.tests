@@ -1,8 +1,8 @@
-import ./helpers { rows_of }
+import ./helpers { digit_rows }
 
 // Gives each tangle as its setting, those that changed together, and those that it changed with.
 fn tangles_in(text: Str) -> Text {
-  rows = rows_of(text)
+  rows = digit_rows(text)
   tangles = find(rows, 3, comparisons.fair_pairs(rows))
   tangles.map(tangle => "{tangle.setting} {tangle.together} {tangle.along_with}").join("; ")
 }

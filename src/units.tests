@@ -1,6 +1,4 @@
-import ./helpers { powers_of_ten }
-
-fn quantity(text: Str) -> Quantity { Quantity.parse(text) else panic("that's a quantity") }
+import ./helpers { powers_of_ten, quantity }
 
 fn is_same(a: Str, b: Str) -> Bool {
   quantity(a).unit.dimension == quantity(b).unit.dimension

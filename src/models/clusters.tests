@@ -1,6 +1,6 @@
 // Generated files whose values are very close together, and a plain model of how those print.
+import ../helpers { quantity }
 import ../ratio { Ratio }
-import ../units { Quantity }
 
 // The same amount, or very nearly, in three units.
 pub table Anchor | texts: Str {
@@ -18,8 +18,7 @@ pub type Places = Int where 0 <= it <= 7
 // One of an anchor's numbers, moved by a few steps in one decimal place.
 pub data Nearby { spelling: Spelling, nudge: Nudge, places: Places }
 
-fn quantity_of(text: Str) -> Quantity { Quantity.parse(text) else panic("that's a quantity") }
-fn amount_of(text: Str) -> Ratio { quantity_of(text).amount }
+fn amount_of(text: Str) -> Ratio { quantity(text).amount }
 
 fn Nearby.text(self, anchor: Anchor) -> Text {
   (number, symbol) = anchor.texts.split(';').list()[@spelling].cut(' ')
@@ -64,7 +63,7 @@ pub fn Cluster.printed(self, value: Str, digits: Int) -> Text {
   choice = stated.first_where(text => amount_of(text) == amount_of(value))
   if not @is_range and choice is some(text) { return text }
 
-  unit = quantity_of(stated[0]).unit
+  unit = quantity(stated[0]).unit
   exact = amount_of(value).sub(unit.zero).div(unit.size)
   "{exact.decimal() else nearest(exact, digits).decimal() else ""} {unit.symbol}"
 }

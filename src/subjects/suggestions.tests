@@ -1,11 +1,9 @@
 // The suggested wafers, and what the report promises of them.
 import ../expansion
-import ../helpers { lines_under, lot_of, pasted_back, report_on }
+import ../helpers { Pasted, lines_under, lot_of, pasted_back, report_on }
 import ../main { run_on }
 import ../models/lots { Kind, Lot, names, positions, small_lots }
 import ../notebook { Notebook }
-import ../report { write }
-import ../results { Results }
 
 with main
 
@@ -97,7 +95,7 @@ test "a printed suggestion is within the limits, with all that it inherits" (lot
 
 // At 150 mTorr, S1 would differ from W1 in both settings.
 test "a suggested value isn't rounded away from the wafer that it pairs with" {
-  (suggested, second_report) = pasted_back("""
+  Pasted { suggested, second_report, .. } = pasted_back("""
     setting temp: 200 .. 450 C
     setting pressure: 10 .. 5000 mTorr
     recipe r: temp=350C, pressure=100mTorr
@@ -110,7 +108,7 @@ test "a suggested value isn't rounded away from the wafer that it pairs with" {
 
 // 900.1 mTorr is more than 120 Pa.
 test "a suggested value isn't rounded past its limit" {
-  (suggested, second_report) = pasted_back("""
+  Pasted { suggested, second_report, .. } = pasted_back("""
     setting temp: 200 .. 450 C
     setting pressure: 5 mTorr .. 120 Pa
     recipe r: temp=350C, pressure=1Torr
@@ -125,34 +123,29 @@ test "a suggested value isn't rounded past its limit" {
 
 test "adding the suggested lines to the file leaves nothing tangled" (levels: helpers.Levels) {
   lot = lot_of(levels.map(row => row.map(level => "{level + 1}").join("")).join(" "))
-  expect run_on(lot) == 0
-  suggested =
-    Stdout.out.utf8_lossy().lines().filter(line => line.starts_with("  wafer S")).join("\n")
-  Stdout.out.clear()
-  expect run_on("{lot}{suggested}") == 0
-  report = Stdout.out.utf8_lossy()
-  (others, _) = report.cut_text("\nValues with no fair comparison\n")
+  pasted = pasted_back(lot)
+  expect run_on(lot) == 0 and run_on(pasted.lot) == 0
+  expect Stdout.out == pasted.first_report + pasted.second_report
+  (others, _) = pasted.second_report.cut_text("\nValues with no fair comparison\n")
   expect others.ends_with("Tangled settings\n  None.\n")
 }
 
 fn check_pasting(lot: Lot) {
-  report = report_on(lot.text())
-  suggested = lines_under("Suggested wafers", report)
-  second_report = report_on(lot.text() + suggested.join("\n"))
+  Pasted { first_report, second_report, .. } = pasted_back(lot.text())
   expect lines_under("Left out", second_report) == []
   expect lines_under("Outside the limits, but still compared", second_report)
-    == lines_under("Outside the limits, but still compared", report)
+    == lines_under("Outside the limits, but still compared", first_report)
 
   tangled = lot.tangled()
   gained = lines_under("Fair comparisons", second_report)
     .filter(line => tangled.any(at => line.starts_with(names[at])))
-  expect gained == lines_under("Fair comparisons that they would add", report)
+  expect gained == lines_under("Fair comparisons that they would add", first_report)
   for at in tangled {
     expect gained.any(line => line.starts_with(names[at])) == lot.can_separate(at)
   }
 
   stuck = tangled.filter(at => not lot.can_separate(at))
-  expect lines_under("No wafer within the limits can separate", report)
+  expect lines_under("No wafer within the limits can separate", first_report)
     == stuck.map(at => "{names[at]} (the limits are 90 s .. 90 s)")
 }
 
@@ -191,19 +184,19 @@ const odd_lots: List<Text> = [
   "setting x: 1..5\nsetting y: 1..5\nrecipe @:x=2,y=1\nwafer A=@:x=1\nwafer B=@:y=2",
 ]
 
+fn wafers_compared(lot: Str) -> Size { expansion.expand(Notebook.parse(lot)).wafers.size }
+
 test "a suggestion can be pasted back, whatever its names, units and choices are made of" {
-  no_results = Results(Notebook {}, [])
   (template, first) = (each(odd_lots), each(odd_pieces))
   for rest in odd_pieces.flat_map(second => odd_pieces.map(third => second + third)) {
     text = template.replace("@", first + rest)
-    before = expansion.expand(Notebook.parse(text) catch _ { continue })
-    suggested = lines_under("Suggested wafers", write(before, no_results))
-    after = expansion.expand(Notebook.parse("{text}\n{suggested.join("\n")}"))
-    expect after.wafers.size == before.wafers.size + suggested.size
-    expect lines_under("Outside the limits, but still compared", write(after, no_results))
-      == lines_under("Outside the limits, but still compared", write(before, no_results))
-    expect lines_under("Fair comparisons", write(after, no_results)).size
-      >= lines_under("Fair comparisons that they would add", write(before, no_results)).size
+    compared = wafers_compared(text) catch _ { continue }
+    Pasted { first_report, suggested, lot, second_report } = pasted_back(text)
+    expect wafers_compared(lot) == compared + suggested.size
+    expect lines_under("Outside the limits, but still compared", second_report)
+      == lines_under("Outside the limits, but still compared", first_report)
+    expect lines_under("Fair comparisons", second_report).size
+      >= lines_under("Fair comparisons that they would add", first_report).size
   }
 }
 
@@ -307,12 +300,10 @@ test "settings that were always outside the limits are tangled by the move insid
     wafer W2 = r: a=2, b=2
 
     """
-  second_lot = lot + lines_under("Suggested wafers", report_on(lot)).join("\n")
-  second_report = report_on(second_lot)
-  expect lines_under("Tangled settings", second_report) == ["c and d always changed together."]
-
-  third_lot = "{second_lot}\n{lines_under("Suggested wafers", second_report).join("\n")}"
-  expect lines_under("Tangled settings", report_on(third_lot)) == []
+  pasted = pasted_back(lot)
+  expect lines_under("Tangled settings", pasted.second_report)
+    == ["c and d always changed together."]
+  expect lines_under("Tangled settings", pasted_back(pasted.lot).second_report) == []
 }
 
 // The settings that the report calls tangled, without those that they only changed along with.
@@ -325,19 +316,18 @@ fn called_tangled(report: Str) -> List<Size> {
 fn check_new_tangles(lot: Lot) {
   title = "Settings that the suggested wafers would tangle"
   settings = Notebook.parse(lot.text()).settings
-  report = report_on(lot.text())
-  second_report = report_on(lot.text() + lines_under("Suggested wafers", report).join("\n"))
+  Pasted { first_report, second_report, .. } = pasted_back(lot.text())
   var stuck = List<Text>(), added = ""
   for at in called_tangled(second_report) {
     line = "{names[at]} (the limits are {settings[at].limits_text()})"
     if lot.tangled().has(at) { stuck.push(line) } else { added.add("  {line}\n") }
   }
 
-  expect lines_under("No wafer within the limits can separate", report) == stuck
+  expect lines_under("No wafer within the limits can separate", first_report) == stuck
   if added.is_empty() {
-    expect not report.contains(title)
+    expect not first_report.contains(title)
   } else {
-    expect report.ends_with("\n\n{title}\n{added}")
+    expect first_report.ends_with("\n\n{title}\n{added}")
   }
 }
 
