@@ -26,6 +26,17 @@ test "a line that can't be understood stops the run" {
 
 test "an empty file is refused" { expect run_on("") == 2 and Stdout.out == "" }
 
+test "a file with no settings is refused" {
+  expect run_on("recipe r\nwafer W1 = r\n") == 2 and Stdout.out == ""
+  expect Log.lines == [`confounds: expected at least one line such as "setting temp: 200 .. 450 C"`]
+}
+
+test "a missing file is named" {
+  Env.arguments = ["missing.txt"]
+  expect main() == 2 and Stdout.out == ""
+  expect Log.lines == [`confounds: "missing.txt": no such file or folder`]
+}
+
 const example: [u8] = embed "../examples/oxide.txt"
 
 test "a damaged file gives a report or an error, and never a panic" (position: u16, new_byte: u8?) {

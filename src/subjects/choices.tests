@@ -126,3 +126,38 @@ test "choices such as 1 | 2 | 5E15 /cm2 stop the run" {
     "confounds: line 1: the last choice has an exponent, so give each number that shares its unit its own exponent, as in 1E15 | 5E15 /cm2",
   ]
 }
+
+test "limits that only resemble a power of ten or a range are read as choices" {
+  lot = """
+    setting base: 5x10-5Torr
+    setting count: 1 | 2 | 5E15
+    setting dose: 1-5E15 /cm2
+    setting ramp: 450-200 C
+    recipe r: base=5x10-5Torr, count=2, dose=1-5E15 /cm2, ramp=450-200 C
+    wafer W1 = r
+    wafer W2 = r: base=5E-5Torr
+    wafer W3 = r: dose=2E15/cm2
+    wafer W4 = r: ramp=300C
+    """
+  expect run_on(lot) == 1
+  expect Stdout.out == """
+    1 wafer compared, 3 left out
+
+    Left out
+      wafer W2 (line 7): "base=5E-5Torr" has a unit that doesn't convert (the limits are 5x10-5Torr)
+      wafer W3 (line 8): "dose=2E15/cm2" isn't one of the choices (the limits are 1-5E15 /cm2)
+      wafer W4 (line 9): "ramp=300C" isn't one of the choices (the limits are 450-200 C)
+
+    Full settings
+      wafer  recipe
+      W1     r
+      On every wafer: base=5x10-5Torr, count=2, dose=1-5E15 /cm2, ramp=450-200 C
+
+    Fair comparisons
+      None.
+
+    Tangled settings
+      None.
+
+    """
+}

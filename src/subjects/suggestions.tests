@@ -52,6 +52,47 @@ test "a suggestion names a choice that the limits list" {
     """)
 }
 
+test "one suggested wafer can separate three settings" {
+  lot = """
+    setting temp: 200 .. 450 C
+    setting power: 0 .. 600 W
+    setting gas: Ar | N2
+    recipe r: temp=300C, power=100W, gas=Ar
+    wafer S1 = r
+    wafer S2 = r: temp=400C, power=200W
+    wafer S3 = r: temp=400C, gas=N2
+    wafer S4 = r: power=200W, gas=N2
+    """
+  expect run_on(lot) == 0
+  expect Stdout.out == """
+    4 wafers compared, 0 left out
+
+    Full settings
+      wafer  recipe  temp    power  gas
+      S1     r       300 °C  100 W  Ar
+      S2     r       400 °C  200 W  Ar
+      S3     r       400 °C  100 W  N2
+      S4     r       300 °C  200 W  N2
+
+    Fair comparisons
+      None.
+
+    Tangled settings
+      temp never changed alone, though what changed with it varied.
+      power never changed alone, though what changed with it varied.
+      gas never changed alone, though what changed with it varied.
+
+    Suggested wafers
+      wafer S5 = r: temp=400 °C
+
+    Fair comparisons that they would add
+      temp   300 °C vs 400 °C  S1 vs S5
+      power  200 W vs 100 W    S2 vs S5
+      gas    N2 vs Ar          S3 vs S5
+
+    """
+}
+
 test "the report says when the limits leave no room" {
   expect run_on(lot_of("1111 2211").replace("1 .. 5", "1 .. 1")) == 0
   expect Stdout.out.ends_with("""
@@ -62,6 +103,40 @@ test "the report says when the limits leave no room" {
       b (the limits are 1 .. 1)
 
     """)
+}
+
+test "a lone choice leaves no room, and nor does a range with equal ends" {
+  lot = """
+    setting gap: 10 .. 10 mm
+    setting rf: 13.56 MHz
+    recipe r: gap=1cm, rf=13560kHz
+    wafer W1 = r
+    wafer W2 = r: gap=12mm, rf=400kHz
+    """
+  expect run_on(lot) == 0
+  expect Stdout.out == """
+    2 wafers compared, 0 left out
+
+    Outside the limits, but still compared
+      W2: gap is 12 mm (the limits are 10 mm .. 10 mm)
+      W2: rf is 0.4 MHz (the limits are 13.56 MHz)
+
+    Full settings
+      wafer  recipe  gap    rf
+      W1     r       10 mm  13.56 MHz
+      W2     r       12 mm  0.4 MHz
+
+    Fair comparisons
+      None.
+
+    Tangled settings
+      gap and rf always changed together.
+
+    No wafer within the limits can separate
+      gap (the limits are 10 mm .. 10 mm)
+      rf (the limits are 13.56 MHz)
+
+    """
 }
 
 test "a suggestion overrides a value of its recipe that's outside the limits" {
