@@ -2,6 +2,7 @@
 import ./precision
 import ./ratio { Digits, Ratio }
 import ./units { Quantity, Unit }
+import ./numerals
 
 // An amount is in the base unit of its setting's dimension.
 pub type Value = amount(Ratio) | word(Text)
@@ -48,7 +49,7 @@ pub fn Setting.parse(name: Str, limits: Str) -> Setting {
 
 // The 1 in 1~5E15, or in 1 | 5E15 /cm2, may mean 1 or 1E15. Zero is the same either way.
 fn might_share_exponent(text: Str, last: Str) -> Bool {
-  if units.has_exponent(text) or not units.has_exponent(last) { return false }
+  if numerals.has_exponent(text) or not numerals.has_exponent(last) { return false }
   Quantity.parse(text) is some(number) and number.is_bare() and number.amount != Ratio(0)
 }
 
@@ -67,7 +68,7 @@ fn parse_range(name: Str, low_text: Str, high_text: Str) -> Setting {
 
 // Whether the text would be a valid range with .. in place of one of its dashes.
 fn is_dashed_range(written: Str) -> Bool {
-  text = units.with_plain_minus(written)
+  text = numerals.with_plain_minus(written)
   for at, byte in text.bytes {
     if byte != '-' { continue }
     _ = parse_range("", text[..at].trim(), text[at + 1..].trim()) catch _ { continue }
@@ -135,7 +136,7 @@ pub fn Setting.read(self, text: Str) -> Value {
       and choices.first_where(listed => listed.matches(text, parsed)) is some(choice) {
     // A bare number may be a label, and mask 2.1 isn't mask 2.10.
     is_label = parsed is some(number) and number.is_bare()
-    if is_label and units.with_plain_minus(text) != units.with_plain_minus(choice.text) {
+    if is_label and numerals.with_plain_minus(text) != numerals.with_plain_minus(choice.text) {
       fail BadValue.not_a_choice
     }
 

@@ -1,4 +1,5 @@
 import ./helpers { powers_of_ten, quantity }
+import ./numerals
 
 fn is_same(a: Str, b: Str) -> Bool {
   quantity(a).unit.dimension == quantity(b).unit.dimension
@@ -39,7 +40,7 @@ test "equal quantities are the same in every unit" {
     spellings = line.split('=').map(spelling => spelling.trim())
     for spelling in spellings {
       expect is_same(spellings[0], spelling)
-      tried.add(unicode.nfkc(spelling[number_size(spelling)..].trim()))
+      tried.add(unicode.nfkc(numerals.cut_number(spelling).1.trim()))
     }
   }
 
