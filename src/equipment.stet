@@ -1,5 +1,6 @@
 // The equipment's settings: the values that each can be given, and its stated limits.
 import ./precision
+import ./printing
 import ./ratio { Digits, Ratio }
 import ./units { Quantity, Unit }
 import ./numerals
@@ -194,12 +195,12 @@ fn Setting.write_with(self, value: Value, write_amount: fn(Unit, Ratio) -> Text)
 
 // Writes a choice as it's listed, and any other value in this setting's unit, which may round it.
 pub fn Setting.write(self, value: Value) -> Text {
-  @write_with(value, (unit, amount) => unit.write(amount, @digits))
+  @write_with(value, (unit, amount) => printing.amount_text(unit, amount, @digits))
 }
 
 // Writes one of this setting's values, so that `read` gives it back.
 pub fn Setting.write_exactly(self, value: Value) -> Text {
-  @write_with(value, (unit, amount) => unit.write_exactly(amount))
+  @write_with(value, (unit, amount) => printing.exact_text(unit, amount))
 }
 
 // Whether `a` ranks no higher than `b`. Choices rank as they're listed, below any other value.

@@ -299,7 +299,7 @@ test "choices rank as listed, and then other values by their amounts" {
 fn meaning_of(limits: Str) -> List<Text> {
   setting = Setting.parse("x", limits) catch reason { return [reason.message] }
   setting.stated_values(:word("")).map(value => match (value, setting.unit) {
-    (:amount(amount), some(unit)) => unit.write_exactly(amount)
+    (:amount(amount), some(unit)) => printing.exact_text(unit, amount)
     else => "a word"
   })
 }

@@ -7,6 +7,8 @@ import ./effects { Effects }
 import ./equipment { Setting }
 import ./expansion { Experiment, LeftOut, Wafer }
 import ./findings { Findings, Runs }
+import ./notebook { Measurement }
+import ./printing
 import ./results { Column, Results }
 import ./statistics { Noise }
 import ./tangles { Tangle }
@@ -136,9 +138,10 @@ fn results_table(wafers: [Wafer], columns: [Column]) -> List<Text> {
   var rows: List<List<Text>> = [["wafer"]]
   for wafer in wafers { rows.push([wafer.name]) }
   for column in columns {
-    rows[0].push(column.measurement.name)
+    Measurement { name, unit } = column.measurement
+    rows[0].push(name)
     for index, wafer in wafers {
-      cell = column.amounts.get(wafer.name).map(amount => column.measurement.unit.write(amount))
+      cell = column.amounts.get(wafer.name).map(amount => printing.amount_text(unit, amount))
       rows[index + 1].push(cell else "-")
     }
   }
@@ -149,10 +152,10 @@ fn results_table(wafers: [Wafer], columns: [Column]) -> List<Text> {
 fn change_cells(unit: Unit, effects: Effects, pair: Pair) -> List<Text> {
   change = effects.change(pair)
   plus = if change.numerator.sign() > 0 { "+" } else { "" }
-  signed = "{plus}{unit.write_difference(change)}"
+  signed = "{plus}{printing.difference_text(unit, change)}"
   margin = effects.margin(pair) else return [signed]
   verdict = if margin.is_exceeded_by(change) { "beyond noise" } else { "within noise" }
-  [signed, "± {unit.write_root(margin.square)}", verdict]
+  [signed, "± {printing.spread_text(unit, margin.square)}", verdict]
 }
 
 // A list of wafers that's wider than this doesn't widen the other lines of effects.
@@ -175,7 +178,7 @@ fn effect_lines(settings: [Setting], unit: Unit, effects: Effects) -> List<Text>
 
 fn noise_text(unit: Unit, noise: Noise?) -> Text {
   known = noise else return "unknown"
-  "{unit.write_root(known.variance)} (standard deviation, df {known.df})"
+  "{printing.spread_text(unit, known.variance)} (standard deviation, df {known.df})"
 }
 
 fn effects_section(experiment: Experiment, runs: Runs, column: Column) -> Text {

@@ -1,3 +1,5 @@
+import ./printing
+
 const lot = """
   setting power: 0 .. 600 W
   measure depth: nm
@@ -17,7 +19,7 @@ fn outcome(lines: Str) -> Text {
   for wafer, amounts in results.by_wafer {
     for key, amount in amounts {
       measurement = results.measurements[key]
-      parts.push("{wafer} {measurement.name}={measurement.unit.write(amount)}")
+      parts.push("{wafer} {measurement.name}={printing.amount_text(measurement.unit, amount)}")
     }
   }
 

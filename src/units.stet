@@ -1,7 +1,7 @@
 // Units of measure. An amount is kept in its dimension's base unit, exactly, so equal quantities
 // are `==` however they were written.
 import unicode
-import ./ratio { Digits, Ratio, usual_digits }
+import ./ratio { Ratio }
 import ./numerals
 
 pub type Dimension =
@@ -39,7 +39,7 @@ fn listed(dimension: Dimension, spellings: Str, size: Ratio, zero: Ratio = Ratio
   Unit { symbol: words[0], aliases: words[1..], dimension, size, zero }
 }
 
-const known_units: List<Unit> = [
+pub const known_units: List<Unit> = [
   listed(:temperature, "°C C degC", Ratio(1), zero: Ratio(27_315, 100)),
   // 도 may also be a degree of angle, so it isn't printed as °C.
   listed(:temperature, "도", Ratio(1), zero: Ratio(27_315, 100)),
@@ -184,44 +184,4 @@ pub fn Unit.reading_of(self, amount: Ratio) -> Ratio {
     reading.bottom() * @size.bottom(),
   )
   reading
-}
-
-fn Unit.write_reading(self, reading: Ratio) -> Text? {
-  number = try reading.decimal()
-  if @symbol.is_empty() { number } else { "{number} {@symbol}" }
-}
-
-fn Unit.write_in_full(self, amount: Ratio) -> Text? { @write_reading(@reading_of(amount)) }
-
-fn Unit.write_rounded(self, reading: Ratio, digits: Digits) -> Text {
-  @write_reading(reading.rounded(digits)) else panic("a rounded number is a decimal")
-}
-
-// Writes an amount in this unit. It's rounded only if its digits would never end, as those of 10 Pa
-// wouldn't in Torr.
-pub fn Unit.write(self, amount: Ratio, digits: Digits = usual_digits) -> Text {
-  reading = @reading_of(amount)
-  @write_reading(reading) else @write_rounded(reading, digits)
-}
-
-// Writes an amount that was read in this unit's dimension, so that it reads back the same. That
-// takes another unit where `write` would round.
-pub fn Unit.write_exactly(self, amount: Ratio) -> Text {
-  if @write_in_full(amount) is some(text) { return text }
-  for unit in known_units {
-    if unit.dimension == @dimension and unit.write_in_full(amount) is some(text) { return text }
-  }
-
-  panic("an amount is a decimal in the unit that it was read in")
-}
-
-// Writes the difference of two amounts, rounded. The scale's zero plays no part, so 5 K is 9 °F.
-pub fn Unit.write_difference(self, difference: Ratio) -> Text {
-  @write_rounded(difference.div(@size), usual_digits)
-}
-
-// The same for a difference that's given by its square, as a standard deviation is by its variance.
-pub fn Unit.write_root(self, square: Ratio) -> Text {
-  @write_reading(square.div(@size.squared()).rounded_root())
-    else panic("a rounded number is a decimal")
 }
