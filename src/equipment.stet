@@ -1,7 +1,5 @@
 // The equipment's settings: the values that each can be given, and its stated limits.
-import ./precision
-import ./printing
-import ./ratio { Digits, Ratio }
+import ./ratio { Ratio }
 import ./units { Quantity, Unit }
 import ./numerals
 
@@ -15,9 +13,8 @@ pub data Choice { text: Text, quantity: Quantity?, value: Value }
 pub type Choices = List<Choice> where it.size > 0
 pub type Limits = range(Range) | one_of(Choices)
 
-// A setting has no unit if all of its choices are words. Its values that need rounding are all
-// printed to the same number of significant digits.
-pub data Setting { name: Text, unit: Unit?, limits: Limits, digits: Digits = ratio.usual_digits }
+// A setting has no unit if all of its choices are words.
+pub data Setting { name: Text, unit: Unit?, limits: Limits }
 
 pub table BadLimits | message: Str {
   no_limits         | "expected a range such as 200 .. 450 C, or choices such as Ar | N2"
@@ -159,50 +156,6 @@ pub fn amount_for(unit: Unit, parsed: Quantity?) -> Ratio {
   fail BadValue.wrong_unit
 }
 
-// Returns this setting with the digits that it takes to print these values and its limits in order.
-pub fn Setting.fitted_to(self, values: [Value]) -> Setting {
-  claim result == Setting { ..self, digits: result.digits }
-
-  unit = @unit else return self
-  stated: List<Value> = match @limits {
-    :range(range) => [:amount(range.low), :amount(range.high)]
-    :one_of(choices) => choices.map(choice => copy choice.value)
-  }
-
-  var readings = Set<Ratio>(), unrounded = Set<Ratio>()
-  for value in Set.of(stated + values) {
-    :amount(amount) = value else continue
-    reading = unit.reading_of(amount)
-    is_choice = @limits is :one_of(_) and stated.has(value)
-    if is_choice or reading.decimal() is not none { unrounded.add(reading) }
-    readings.add(reading)
-  }
-
-  Setting { ..self, digits: precision.fewest_digits(readings, unrounded) }
-}
-
-fn Setting.write_with(self, value: Value, write_amount: fn(Unit, Ratio) -> Text) -> Text {
-  if @limits is :one_of(choices)
-      and choices.first_where(listed => listed.value == value) is some(choice) {
-    return choice.text
-  }
-
-  match value {
-    :word(word) => word
-    :amount(amount) => write_amount(@unit else panic("a setting with an amount has a unit"), amount)
-  }
-}
-
-// Writes a choice as it's listed, and any other value in this setting's unit, which may round it.
-pub fn Setting.write(self, value: Value) -> Text {
-  @write_with(value, (unit, amount) => printing.amount_text(unit, amount, @digits))
-}
-
-// Writes one of this setting's values, so that `read` gives it back.
-pub fn Setting.write_exactly(self, value: Value) -> Text {
-  @write_with(value, (unit, amount) => printing.exact_text(unit, amount))
-}
-
 // Whether `a` ranks no higher than `b`. Choices rank as they're listed, below any other value.
 pub fn Setting.is_in_order(self, a: Value, b: Value) -> Bool {
   if @limits is :one_of(choices)
@@ -213,18 +166,6 @@ pub fn Setting.is_in_order(self, a: Value, b: Value) -> Bool {
   :amount(low) = a else panic("a word is one of the choices")
   :amount(high) = b else panic("a word is one of the choices")
   low.is_at_most(high)
-}
-
-// Writes the range's two ends, or each of the choices.
-pub fn Setting.stated_texts(self) -> List<Text> {
-  match @limits {
-    :range(range) => [@write(:amount(range.low)), @write(:amount(range.high))]
-    :one_of(choices) => choices.map(choice => copy choice.text)
-  }
-}
-
-pub fn Setting.limits_text(self) -> Text {
-  @stated_texts().join(if @limits is :range(_) { " .. " } else { " | " })
 }
 
 // The same word, or the same number.

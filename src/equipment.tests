@@ -1,6 +1,11 @@
-import ./helpers { powers_of_ten }
+import ./helpers { exactly_in, powers_of_ten, text_of }
+import ./printing { Printer }
 
-fn limits_of(text: Str) -> Text { Setting.parse("x", text).limits_text() }
+fn limits_of(text: Str) -> Text { Printer(Setting.parse("x", text), []).limits_text() }
+
+fn stated_texts(setting: Setting) -> List<Text> {
+  printing.stated_texts(setting.limits, end => text_of(setting, end))
+}
 
 test limits_of {
   "200 .. 450 C"                        => "200 °C .. 450 °C"
@@ -110,8 +115,9 @@ test "a choice is printed just as the limits list it" {
       setting = Setting.parse("x", limits)
       takes_unit = limits == "{numeral} | 99 K"
       listed = if takes_unit { "{numeral} K" } else { choice }
-      expect setting.write(setting.read(listed)) == listed
-      expect setting.limits_text() == if takes_unit { "{listed} | 99 K" } else { limits }
+      expect text_of(setting, setting.read(listed)) == listed
+      expect Printer(setting, []).limits_text()
+        == if takes_unit { "{listed} | 99 K" } else { limits }
     }
   }
 }
@@ -141,8 +147,8 @@ test "a range can have any two numbers as its ends, however they're written" {
       needs_exponent = high is ".3e1" | "4E0" and low is not "-2e1" | "0" | ".3e1" | "4E0"
       exponent = if needs_exponent { "e0" } else { "" }
       setting = Setting.parse("x", "{low}{exponent}{separator}{high}{unit}")
-      ends = [low, high].map(end => setting.write(setting.read("{end}{unit}")))
-      expect setting.stated_texts() == ends
+      ends = [low, high].map(end => text_of(setting, setting.read("{end}{unit}")))
+      expect stated_texts(setting) == ends
     }
   }
 }
@@ -169,7 +175,7 @@ test "a number with a unit is a choice however it's written" {
   for listed in numerals() {
     setting = Setting.parse("x", "{listed}{unit}{others}")
     for written in numerals().filter(written => written.to_float() == listed.to_float()) {
-      expect setting.write(setting.read("{written}{unit}")) == "{listed}{unit}"
+      expect text_of(setting, setting.read("{written}{unit}")) == "{listed}{unit}"
     }
   }
 }
@@ -177,7 +183,7 @@ test "a number with a unit is a choice however it's written" {
 test "a typeset minus doesn't make another label" {
   for (listed, written) in [("−1", "-1"), ("-1", "−1")] {
     setting = Setting.parse("x", "{listed} | 0 | 1")
-    expect setting.write(setting.read(written)) == listed
+    expect text_of(setting, setting.read(written)) == listed
   }
 }
 
@@ -276,7 +282,7 @@ test "choices read as if each bare number had the unit that only the last one ha
 
     setting = Setting.parse("x", limits)
     expect setting == Setting.parse("x", meant.join(" | "))
-    expect setting.stated_texts().all(text => meant.has(text))
+    expect stated_texts(setting).all(text => meant.has(text))
     for text in meant { expect setting.allows(setting.read(text)) }
   }
 }
@@ -299,7 +305,7 @@ test "choices rank as listed, and then other values by their amounts" {
 fn meaning_of(limits: Str) -> List<Text> {
   setting = Setting.parse("x", limits) catch reason { return [reason.message] }
   setting.stated_values(:word("")).map(value => match (value, setting.unit) {
-    (:amount(amount), some(unit)) => printing.exact_text(unit, amount)
+    (:amount(amount), some(unit)) => exactly_in(unit, amount)
     else => "a word"
   })
 }

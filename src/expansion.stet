@@ -2,6 +2,7 @@
 import ./equipment { Setting, Value }
 import ./notebook { Entry, Notebook }
 import ./overrides { BadOverride, Partial }
+import ./printing { Printer }
 import ./records { Record, Records }
 
 part proofs/expansion
@@ -22,9 +23,9 @@ pub type Reason =
   | shared_name
   | not_compared  // Only results are left out for this.
 
-pub fn Reason.message(self, settings: [Setting]) -> Text {
+pub fn Reason.message(self, printers: [Printer]) -> Text {
   match self {
-    :bad_override(problem) => problem.message(settings)
+    :bad_override(problem) => problem.message(printers)
     :hidden_overrides => "its comment looks like more overrides"
     :no_base => "it has no base recipe"
     :unknown_base(name) => "there's no recipe named \"{name}\""
@@ -230,16 +231,7 @@ fn expand_records(records: Records) -> Experiment {
 pub fn expand(notebook: Notebook) -> Experiment {
   // No wafer goes missing: each is either compared or reported.
   claim result.wafers.size + result.wafers_left_out.size == notebook.wafers.size
+  claim result.settings == notebook.settings
 
-  // Choosing a setting's digits leaves its unit and its limits as they were stated.
-  claim result.settings.size == notebook.settings.size and every at, stated in notebook.settings {
-    result.settings[at] == Setting { ..stated, digits: result.settings[at].digits }
-  }
-
-  experiment = expand_records(Records(notebook))
-  settings = List.filled_by(experiment.settings.size, at => {
-    experiment.settings[at].fitted_to(experiment.wafers.map(wafer => copy wafer.values[at]))
-  })
-
-  Experiment { ..experiment, settings }
+  expand_records(Records(notebook))
 }

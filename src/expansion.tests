@@ -1,14 +1,21 @@
+import ./helpers { text_of }
+
 const limits = "setting temp: 200 .. 450 C\nsetting gas: Ar | N2\n"
+
+fn left_out_in(experiment: Experiment) -> List<Text> {
+  printers = experiment.settings.map(setting => Printer(setting, []))
+  left_out = experiment.recipes_left_out.values() + experiment.wafers_left_out
+  left_out.map(left => "{left.entry.name}: {left.reason.message(printers)}")
+}
 
 // Returns a line for each wafer that's kept, and then for each recipe and wafer that's left out.
 fn expanded(text: Str) -> List<Text> {
   experiment = expand(Notebook.parse("{limits}{text}"))
   (temp, gas) = (experiment.settings[0], experiment.settings[1])
   kept = experiment.wafers.map(
-    wafer => "{wafer.name}: {temp.write(wafer.values[0])}, {gas.write(wafer.values[1])}"
+    wafer => "{wafer.name}: {text_of(temp, wafer.values[0])}, {text_of(gas, wafer.values[1])}"
   )
-  left_out = experiment.recipes_left_out.values() + experiment.wafers_left_out
-  kept + left_out.map(left => "{left.entry.name}: {left.reason.message(experiment.settings)}")
+  kept + left_out_in(experiment)
 }
 
 test "the nearest override wins, in whatever order the recipes come" {
@@ -174,8 +181,7 @@ fn check_comment(pieces: [Piece]) {
     setting 온도: 200 .. 450 C
     """))
 
-  left_out = experiment.recipes_left_out.values() + experiment.wafers_left_out
-  reasons = left_out.map(left => "{left.entry.name}: {left.reason.message(experiment.settings)}")
+  reasons = left_out_in(experiment)
   if pieces.map(piece => copy piece.meaning).join("").contains(",n=") {
     expect reasons == [
       "noted: its comment looks like more overrides",

@@ -1,12 +1,13 @@
 // What several test files share: ways to make small experiments and quantities, and to get a
 // report and read it.
-import ./equipment { Value }
+import ./equipment { Range, Setting, Value }
 import ./expansion { Row }
 import ./notebook { Notebook }
+import ./printing { Printer }
 import ./ratio { Ratio }
 import ./report
 import ./results { Results }
-import ./units { Quantity }
+import ./units { Quantity, Unit }
 
 // With so few levels, generated rows often share values.
 pub type Level = Int where 0 <= it <= 3
@@ -33,6 +34,15 @@ pub fn lot_of(rows: Str) -> Text {
 }
 
 pub fn quantity(text: Str) -> Quantity { Quantity.parse(text) else panic("that's a quantity") }
+
+// How the value prints if no wafer calls for more digits.
+pub fn text_of(setting: Setting, value: Value) -> Text { Printer(setting, []).value_text(value) }
+
+// How a suggested wafer's line gives the amount, for a setting whose range is in this unit.
+pub fn exactly_in(unit: Unit, amount: Ratio) -> Text {
+  setting = Setting { name: "x", unit, limits: :range(Range { low: amount, high: amount }) }
+  printing.exact_text(setting, :amount(amount))
+}
 
 fn raised(exponent: Str) -> Text {
   var text = ""

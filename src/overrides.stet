@@ -1,5 +1,6 @@
 // Applies a list of overrides to the settings that it inherits.
 import ./equipment { BadValue, Setting, Value }
+import ./printing { Printer }
 import ./suboptions { Suboption }
 
 // One place for each of the equipment's settings, which is none until something sets it.
@@ -12,14 +13,14 @@ pub type BadOverride =
   | bad_value(key: Text, written: Text, BadValue, setting: Size?)  // A result has no setting.
 
 // The limits are only written here, since their digits depend on which wafers are compared.
-pub fn BadOverride.message(self, settings: [Setting]) -> Text {
+pub fn BadOverride.message(self, printers: [Printer]) -> Text {
   match self {
     :unknown_key(written) => "unknown key in \"{written}\""
     :repeated_key(key) => "{key} is given more than once"
     :no_value(key) => "{key} has no value"
     :bad_value(key, written, reason, none) => "\"{key}={written}\" {reason.message}"
     :bad_value(key, written, reason, some(at)) =>
-      "\"{key}={written}\" {reason.message} (the limits are {settings[at].limits_text()})"
+      "\"{key}={written}\" {reason.message} (the limits are {printers[at].limits_text()})"
   }
 }
 

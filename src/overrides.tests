@@ -1,3 +1,5 @@
+import ./helpers { text_of }
+
 // Applies the list to a recipe that sets temp and gas. Returns the settings, or the problem.
 fn outcome(list: Str) -> Text {
   settings = [
@@ -7,8 +9,11 @@ fn outcome(list: Str) -> Text {
   ]
   inherited: Partial = [settings[0].read("350 C"), settings[1].read("Ar"), none]
   overrides = suboptions.split(list, settings.map(setting => copy setting.name))
-  values = apply(settings, inherited, overrides) catch problem { return problem.message(settings) }
-  List.filled_by(3, at => values[at].map(value => settings[at].write(value)) else "-").join(", ")
+  values = apply(settings, inherited, overrides) catch problem {
+    return problem.message(settings.map(setting => Printer(setting, [])))
+  }
+
+  List.filled_by(3, at => values[at].map(value => text_of(settings[at], value)) else "-").join(", ")
 }
 
 test outcome {

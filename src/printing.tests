@@ -1,8 +1,8 @@
-import ./helpers { quantity }
+import ./helpers { exactly_in, quantity }
 import ./units { Quantity }
 
 fn written_in(unit: Str, text: Str) -> Text {
-  amount_text(quantity("1 {unit}").unit, quantity(text).amount)
+  result_text(quantity("1 {unit}").unit, quantity(text).amount)
 }
 
 test written_in {
@@ -21,7 +21,7 @@ test written_in {
 }
 
 fn written_exactly(unit: Str, text: Str) -> Text {
-  exact_text(quantity("1 {unit}").unit, quantity(text).amount)
+  exactly_in(quantity("1 {unit}").unit, quantity(text).amount)
 }
 
 test written_exactly {
@@ -36,7 +36,7 @@ test "what's written exactly reads back as the same amount" (digits: i16, expone
   for source in known_units {
     amount = quantity("{digits}e{exponent / 8} {source.symbol}").amount
     for target in known_units.filter(unit => unit.dimension == source.dimension) {
-      expect quantity(exact_text(target, amount)).amount == amount
+      expect quantity(exactly_in(target, amount)).amount == amount
     }
   }
 }
@@ -60,13 +60,13 @@ fn fourth_place(number: Ratio) -> Ratio {
 
 fn check_printing(given: Quantity) {
   for unit in known_units.filter(known => known.dimension == given.unit.dimension) {
-    text = amount_text(unit, given.amount)
+    text = result_text(unit, given.amount)
     expect quantity(text).unit == unit
 
     exact = given.amount.sub(unit.zero).div(unit.size)
     if has_last_digit(exact) {
       expect quantity(text).amount == given.amount
-      expect text == exact_text(unit, given.amount)
+      expect text == exactly_in(unit, given.amount)
     } else {
       (printed, place) = (quantity(text.cut(' ').0).amount, fourth_place(exact))
       expect printed.div(place).denominator == Ratio(1).denominator

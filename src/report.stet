@@ -8,7 +8,7 @@ import ./equipment { Setting }
 import ./expansion { Experiment, LeftOut, Wafer }
 import ./findings { Findings, Runs }
 import ./notebook { Measurement }
-import ./printing
+import ./printing { Printer }
 import ./results { Column, Results }
 import ./statistics { Noise }
 import ./tangles { Tangle }
@@ -33,28 +33,28 @@ fn aligned(rows: [List<Text>]) -> List<Text> {
   unicode.format_table(rows, []).lines().map(line => copy line)
 }
 
-fn left_out_lines(settings: [Setting], kind: Str, entries: [LeftOut]) -> List<Text> {
+fn left_out_lines(printers: [Printer], kind: Str, entries: [LeftOut]) -> List<Text> {
   entries
     .sorted_by(left => left.entry.line)
     .map(
-      left => "{kind} {left.entry.name} (line {left.entry.line}): {left.reason.message(settings)}"
+      left => "{kind} {left.entry.name} (line {left.entry.line}): {left.reason.message(printers)}"
     )
 }
 
-fn left_out(experiment: Experiment, results: Results) -> List<Text> {
-  left_out_lines(experiment.settings, "recipe", experiment.recipes_left_out.values())
-    + left_out_lines(experiment.settings, "wafer", experiment.wafers_left_out)
-    + left_out_lines(experiment.settings, "result", results.left_out)
+fn left_out(printers: [Printer], experiment: Experiment, results: Results) -> List<Text> {
+  left_out_lines(printers, "recipe", experiment.recipes_left_out.values())
+    + left_out_lines(printers, "wafer", experiment.wafers_left_out)
+    + left_out_lines(printers, "result", results.left_out)
 }
 
-fn outside_limits(experiment: Experiment) -> List<Text> {
+fn outside_limits(printers: [Printer], experiment: Experiment) -> List<Text> {
   var lines = List<Text>()
   for wafer in experiment.wafers {
     for at, setting in experiment.settings {
       value = wafer.values[at]
       if not setting.allows(value) {
         lines.push(
-          "{wafer.name}: {setting.name} is {setting.write(value)} (the limits are {setting.limits_text()})"
+          "{wafer.name}: {setting.name} is {printers[at].value_text(value)} (the limits are {printers[at].limits_text()})"
         )
       }
     }
@@ -64,18 +64,20 @@ fn outside_limits(experiment: Experiment) -> List<Text> {
 }
 
 // A table of the settings that vary, followed by those that don't.
-fn full_settings(experiment: Experiment) -> List<Text> {
+fn full_settings(printers: [Printer], experiment: Experiment) -> List<Text> {
   first = experiment.wafers.first() else return []
   var rows: List<List<Text>> = [["wafer", "recipe"]], constants = List<Text>()
   for wafer in experiment.wafers { rows.push([wafer.name, wafer.recipe]) }
   for at, setting in experiment.settings {
     if experiment.wafers.all(wafer => wafer.values[at] == first.values[at]) {
-      constants.push("{setting.name}={setting.write(first.values[at])}")
+      constants.push("{setting.name}={printers[at].value_text(first.values[at])}")
       continue
     }
 
     rows[0].push(setting.name)
-    for index, wafer in experiment.wafers { rows[index + 1].push(setting.write(wafer.values[at])) }
+    for index, wafer in experiment.wafers {
+      rows[index + 1].push(printers[at].value_text(wafer.values[at]))
+    }
   }
 
   var lines = aligned(rows)
@@ -88,18 +90,18 @@ fn repeats(runs: Runs) -> List<Text> {
 }
 
 // The setting, its two values with `between` them, and the wafers on each side.
-fn pair_cells(settings: [Setting], runs: Runs, pair: Pair, between: Str) -> List<Text> {
-  setting = settings[pair.setting]
-  first = setting.write(runs.rows[pair.first][pair.setting])
-  second = setting.write(runs.rows[pair.second][pair.setting])
+fn pair_cells(printers: [Printer], runs: Runs, pair: Pair, between: Str) -> List<Text> {
+  printer = printers[pair.setting]
+  first = printer.value_text(runs.rows[pair.first][pair.setting])
+  second = printer.value_text(runs.rows[pair.second][pair.setting])
   names = "{wafer_names(runs.wafers[pair.first])} vs {wafer_names(runs.wafers[pair.second])}"
-  [setting.name, "{first} {between} {second}", names]
+  [printer.setting.name, "{first} {between} {second}", names]
 }
 
 fn in_printed_order(pairs: [Pair]) -> List<Pair> { pairs.sorted_by(pair => pair.setting) }
 
-fn fair_comparisons(settings: [Setting], runs: Runs, pairs: [Pair]) -> List<Text> {
-  aligned(in_printed_order(pairs).map(pair => pair_cells(settings, runs, pair, "vs")))
+fn fair_comparisons(printers: [Printer], runs: Runs, pairs: [Pair]) -> List<Text> {
+  aligned(in_printed_order(pairs).map(pair => pair_cells(printers, runs, pair, "vs")))
 }
 
 // Joins the settings' names as in "temp, time and gas".
@@ -120,13 +122,13 @@ fn tangle_line(settings: [Setting], tangle: Tangle) -> Text {
   }
 }
 
-fn unpaired_values(experiment: Experiment, runs: Runs) -> List<Text> {
+fn unpaired_values(printers: [Printer], experiment: Experiment, runs: Runs) -> List<Text> {
   proved require runs.group(experiment.wafers), runs.pair_fairly(experiment.wafers)
 
   var rows = List<List<Text>>()
   for at, setting in experiment.settings {
     for value, names in unpaired.find(experiment.wafers, runs, at) {
-      rows.push([setting.name, setting.write(value), names.join(", ")])
+      rows.push([setting.name, printers[at].value_text(value), names.join(", ")])
     }
   }
 
@@ -141,7 +143,7 @@ fn results_table(wafers: [Wafer], columns: [Column]) -> List<Text> {
     Measurement { name, unit } = column.measurement
     rows[0].push(name)
     for index, wafer in wafers {
-      cell = column.amounts.get(wafer.name).map(amount => printing.amount_text(unit, amount))
+      cell = column.amounts.get(wafer.name).map(amount => printing.result_text(unit, amount))
       rows[index + 1].push(cell else "-")
     }
   }
@@ -161,10 +163,10 @@ fn change_cells(unit: Unit, effects: Effects, pair: Pair) -> List<Text> {
 // A list of wafers that's wider than this doesn't widen the other lines of effects.
 const max_padded_width = 40
 
-fn effect_lines(settings: [Setting], unit: Unit, effects: Effects) -> List<Text> {
+fn effect_lines(printers: [Printer], unit: Unit, effects: Effects) -> List<Text> {
   pairs = in_printed_order(effects.runs.pairs)
   changes = aligned(pairs.map(pair => change_cells(unit, effects, pair)))
-  var rows = pairs.map(pair => pair_cells(settings, effects.runs, pair, "to"))
+  var rows = pairs.map(pair => pair_cells(printers, effects.runs, pair, "to"))
 
   // The wafers are the last cell, which `aligned` doesn't pad, so each change is joined to them.
   widths = rows.map(row => unicode.display_width(row[2]))
@@ -181,16 +183,20 @@ fn noise_text(unit: Unit, noise: Noise?) -> Text {
   "{printing.spread_text(unit, known.variance)} (standard deviation, df {known.df})"
 }
 
-fn effects_section(experiment: Experiment, runs: Runs, column: Column) -> Text {
+fn effects_section(
+  printers: [Printer],
+  experiment: Experiment,
+  runs: Runs,
+  column: Column,
+) -> Text {
   proved require runs.group(experiment.wafers), runs.pair_fairly(experiment.wafers)
 
-  settings = experiment.settings
   unit = column.measurement.unit
   effects = Effects(experiment, runs, column.amounts)
-  var lines = effect_lines(settings, unit, effects)
+  var lines = effect_lines(printers, unit, effects)
   lines.push("Noise among repeats: {noise_text(unit, effects.noise)}")
   if not effects.unknown.is_empty() {
-    names = effects.unknown.map(at => copy settings[at].name)
+    names = effects.unknown.map(at => copy experiment.settings[at].name)
     lines.push("Effect unknown for: {names.join(", ")}")
   }
 
@@ -203,7 +209,7 @@ fn wafer_line(settings: [Setting], proposal: Proposal) -> Text {
   var overrides = List<Text>()
   for at, setting in settings {
     if proposal.overrides[at] is some(value) {
-      overrides.push("{setting.name}={setting.write_exactly(value)}")
+      overrides.push("{setting.name}={printing.exact_text(setting, value)}")
     }
   }
 
@@ -211,41 +217,53 @@ fn wafer_line(settings: [Setting], proposal: Proposal) -> Text {
   if overrides.is_empty() { header } else { "{header}: {overrides.join(", ")}" }
 }
 
-fn with_limits(settings: [Setting], positions: [Size]) -> List<Text> {
-  positions.map(at => "{settings[at].name} (the limits are {settings[at].limits_text()})")
+fn with_limits(printers: [Printer], positions: [Size]) -> List<Text> {
+  positions.map(at => "{printers[at].setting.name} (the limits are {printers[at].limits_text()})")
 }
 
-fn advice_sections(settings: [Setting], advice: Advice) -> Text {
-  gained = fair_comparisons(settings, advice.runs, advice.gained)
+fn advice_sections(printers: [Printer], settings: [Setting], advice: Advice) -> Text {
+  gained = fair_comparisons(printers, advice.runs, advice.gained)
   section("Suggested wafers", advice.proposals.map(proposal => wafer_line(settings, proposal)))
     + section("Fair comparisons that they would add", gained)
-    + section("No wafer within the limits can separate", with_limits(settings, advice.stuck))
+    + section("No wafer within the limits can separate", with_limits(printers, advice.stuck))
     + section(
       "Settings that the suggested wafers would tangle",
-      with_limits(settings, advice.newly_tangled),
+      with_limits(printers, advice.newly_tangled),
     )
 }
 
+// A setting's digits depend on the compared wafers, and are the same throughout the report.
+fn printers_for(settings: [Setting], wafers: [Wafer]) -> List<Printer> {
+  // Choosing a setting's digits leaves its unit and its limits as they were stated.
+  claim result.map(printer => printer.setting) == settings
+
+  List.filled_by(
+    settings.size,
+    at => Printer(settings[at], wafers.map(wafer => copy wafer.values[at])),
+  )
+}
+
 pub fn write(experiment: Experiment, results: Results) -> Text {
+  printers = printers_for(experiment.settings, experiment.wafers)
   Findings { runs, tangled, groups } = Findings(experiment.wafers, experiment.settings.size)
   tangle_lines = groups.map(group => tangle_line(experiment.settings, group))
   advice = if tangled.is_empty() {
     ""
   } else {
-    advice_sections(experiment.settings, Advice(experiment, runs, tangled))
+    advice_sections(printers, experiment.settings, Advice(experiment, runs, tangled))
   }
 
   columns = results.columns()
   compared = experiment.wafers.size.with_noun("wafer", "wafers")
   "{compared} compared, {experiment.wafers_left_out.size.with_commas()} left out\n"
-    + section("Left out", left_out(experiment, results))
-    + section("Outside the limits, but still compared", outside_limits(experiment))
-    + section("Full settings", full_settings(experiment))
+    + section("Left out", left_out(printers, experiment, results))
+    + section("Outside the limits, but still compared", outside_limits(printers, experiment))
+    + section("Full settings", full_settings(printers, experiment))
     + section("Repeats, with the same full settings", repeats(runs))
-    + section("Fair comparisons", or_none(fair_comparisons(experiment.settings, runs, runs.pairs)))
+    + section("Fair comparisons", or_none(fair_comparisons(printers, runs, runs.pairs)))
     + section("Tangled settings", or_none(tangle_lines))
-    + section("Values with no fair comparison", unpaired_values(experiment, runs))
+    + section("Values with no fair comparison", unpaired_values(printers, experiment, runs))
     + section("Results", results_table(experiment.wafers, columns))
-    + columns.map(column => effects_section(experiment, runs, column)).join("")
+    + columns.map(column => effects_section(printers, experiment, runs, column)).join("")
     + advice
 }

@@ -19,7 +19,7 @@ fn outcome(lines: Str) -> Text {
   for wafer, amounts in results.by_wafer {
     for key, amount in amounts {
       measurement = results.measurements[key]
-      parts.push("{wafer} {measurement.name}={printing.amount_text(measurement.unit, amount)}")
+      parts.push("{wafer} {measurement.name}={printing.result_text(measurement.unit, amount)}")
     }
   }
 

@@ -1,4 +1,4 @@
-import ./helpers { Level, Levels, level_rows, digit_rows }
+import ./helpers { Level, Levels, digit_rows, level_rows, text_of }
 import ./tangles
 
 fn tangled_in(rows: [Row], width: Size) -> List<Size> {
@@ -10,7 +10,7 @@ fn suggested(limits: Str, text: Str) -> Text {
   setting = Setting.parse("x", limits)
   rows = digit_rows(text)
   suggestions = suggest(List.filled(3, setting), rows, tangled_in(rows, 3))
-  suggestions.map(extra => extra.values.map(value => setting.write(value)).join("")).join(" ")
+  suggestions.map(extra => extra.values.map(value => text_of(setting, value)).join("")).join(" ")
 }
 
 test "settings that changed together take one wafer fewer than their number" {
@@ -64,7 +64,7 @@ test "the suggestions separate every setting that can be" (levels: Levels, allow
   }
 
   for row in extra {
-    expect positions.all(at => allowed[at].digits.contains(settings[at].write(row[at])))
+    expect positions.all(at => allowed[at].digits.contains(text_of(settings[at], row[at])))
   }
 
   expect Set.of(rows + extra).size == rows.size + extra.size

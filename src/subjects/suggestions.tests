@@ -4,6 +4,7 @@ import ../helpers { Pasted, lines_under, lot_of, pasted_back, report_on }
 import ../main { run_on }
 import ../models/lots { Kind, Lot, names, positions, small_lots }
 import ../notebook { Notebook }
+import ../printing { Printer }
 
 with main
 
@@ -394,7 +395,7 @@ fn check_new_tangles(lot: Lot) {
   Pasted { first_report, second_report, .. } = pasted_back(lot.text())
   var stuck = List<Text>(), added = ""
   for at in called_tangled(second_report) {
-    line = "{names[at]} (the limits are {settings[at].limits_text()})"
+    line = "{names[at]} (the limits are {Printer(settings[at], []).limits_text()})"
     if lot.tangled().has(at) { stuck.push(line) } else { added.add("  {line}\n") }
   }
 
