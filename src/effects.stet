@@ -1,7 +1,7 @@
 // Works out what each fair comparison did to one measurement. It sees only amounts in the base
 // unit, so it can't depend on the units in which they were written.
 import ./comparisons { Pair, differ_only_in }
-import ./equipment { Setting }
+import ./equipment { Setting, Value }
 import ./expansion { Experiment, Row, Wafer }
 import ./findings { Runs, rows_of }
 import ./ratio { Ratio }
@@ -21,9 +21,21 @@ spec fn measured(wafers: [Wafer], amounts: Map<Text, Ratio>) -> [Wafer] {
   wafers.filter(wafer => amounts.has(wafer.name))
 }
 
+// Whether `a` ranks no higher than `b`. Choices rank as they're listed, below any other value.
+fn is_in_order(setting: Setting, a: Value, b: Value) -> Bool {
+  if setting.limits is :one_of(choices)
+      and choices.first_where(listed => listed.value == a or listed.value == b) is some(first) {
+    return first.value == a
+  }
+
+  :amount(low) = a else panic("a word is one of the choices")
+  :amount(high) = b else panic("a word is one of the choices")
+  low.is_at_most(high)
+}
+
 fn low_to_high(settings: [Setting], rows: [Row], pair: Pair) -> Pair {
   Pair { first, second, setting } = pair
-  if settings[setting].is_in_order(rows[first][setting], rows[second][setting]) { return pair }
+  if is_in_order(settings[setting], rows[first][setting], rows[second][setting]) { return pair }
   Pair { first: second, second: first, setting }
 }
 

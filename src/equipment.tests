@@ -1,368 +1,10 @@
-import ./helpers { exactly_in, powers_of_ten, text_of }
-import ./printing { Printer }
-
-fn limits_of(text: Str) -> Text { Printer(Setting.parse("x", text), []).limits_text() }
-
-fn stated_texts(setting: Setting) -> List<Text> {
-  printing.stated_texts(setting.limits, end => text_of(setting, end))
-}
-
-test limits_of {
-  "200 .. 450 C"                        => "200 °C .. 450 °C"
-  "-20~60℃"                             => "-20 °C .. 60 °C"
-  "5 mTorr..1 Torr"                     => "5 mTorr .. 1000 mTorr"
-  "0.5..0.5"                            => "0.5 .. 0.5"
-  "Ar | N2 | Ar"                        => "Ar | N2"
-  "1A|1B|1C"                            => "1A | 1B | 1C"
-  "1 W | 2 V"                           => "1 W | 2 V"
-  "1 | 2 W"                             => "1 W | 2 W"
-  "30 | 60 s | 1 min"                   => "30 | 60 s"
-  "1e3rpm|2000 rpm"                     => "1e3rpm | 2000 rpm"
-  "off | 400 kHz | 13.56 MHz | 0.4 MHz" => "off | 400 kHz | 13.56 MHz"
-}
-
-test "limits that make no sense are refused" {
-  expect limits_of(each("", "Ar |", "Ar, N2")) fails BadLimits.no_limits
-  expect limits_of(each("low .. high", "1 ..", "0...5", "1 .. 2 .. 3")) fails BadLimits.not_numbers
-  expect limits_of(each("1 W .. 2 V", "1 W .. 2")) fails BadLimits.mixed_units
-  expect limits_of(each("2 .. 1", "1 Torr .. 500 mTorr")) fails BadLimits.backward
-}
-
-test "a value needs a unit that converts to its setting's" {
-  power = Setting.parse("power", "0 .. 500 W")
-  expect power.read("0.3kW") == power.read("300 W")
-  expect power.read("300") fails :no_unit
-  expect power.read(each("300 V", "300 w", "3OO")) fails :wrong_unit
-  expect power.read(each("", "high")) fails :not_a_number
-}
-
-test "a choice is a listed word, or a quantity in any unit" {
-  gas = Setting.parse("gas", "Ar | CO")
-  expect gas.read("CO") == :word("CO")
-  expect gas.read(each("Co", "Xe", "5")) fails :not_a_choice
-
-  frequency = Setting.parse("frequency", "off | 400 kHz")
-  expect frequency.allows(frequency.read(each("off", "0.4 MHz")))
-  expect not frequency.allows(frequency.read("2 MHz"))
-}
+import ./limits_reader { read_setting }
+import ./value_reader { read_value }
 
 test "a range includes its ends and nothing beyond them" {
-  temperature = Setting.parse("temp", "-20 .. 450 C")
-  expect temperature.allows(temperature.read(each("-20 C", "0 C", "723.15 K")))
-  expect not temperature.allows(temperature.read(each("-20.000000000000000001 C", "723.16 K")))
-}
-
-// A whole number of minutes, written in one of several units.
-data Minutes { count: i8, unit: TimeUnit }
-type TimeUnit = minutes | seconds | milliseconds
-
-fn Minutes.text(self) -> Text {
-  match @unit {
-    :minutes => "{@count} min"
-    :seconds => "{Int(@count) * 60}s"
-    :milliseconds => "{Int(@count) * 6}e4 ms"
-  }
-}
-
-test "the limits that are read are those that were written" (
-  a: Minutes,
-  b: Minutes,
-  value: Minutes,
-) {
-  choices = Setting.parse("time", "{a.text()} | off | {b.text()}")
-  expect choices.allows(choices.read(value.text()))
-    == (value.count == a.count or value.count == b.count)
-
-  limits = "{a.text()} .. {b.text()}"
-  if a.count > b.count {
-    expect Setting.parse("time", limits) fails BadLimits.backward
-    return
-  }
-
-  range = Setting.parse("time", limits)
-  expect range.allows(range.read(value.text())) == (a.count <= value.count <= b.count)
-}
-
-test "a lower end with no unit has the upper end's, with its zero" {
-  expect Setting.parse("temp", "32 .. 212 F").limits == Setting.parse("temp", "0 C .. 100 C").limits
-}
-
-// Text that reads as a number, though it could just as well be a revision, a slot or a plane.
-fn numerals() -> List<Text> {
-  endings = ["", "0", ".0", ".1", ".10", "E0", "E1"]
-  ["0", "1", "01", "+1", "2"].flat_map(start => endings.map(ending => "{start}{ending}"))
-}
-
-test "two choices that differ in their digits are told apart, or else refused" {
-  (suffix, others) = (each("", "A", "F", " x"), each("", " | off", " | 9B"))
-  for a in numerals() {
-    for b in numerals().filter(b => b != a) {
-      setting = Setting.parse("x", "{a}{suffix} | {b}{suffix}{others}") catch _ {
-        expect a.to_float() == b.to_float()
-        continue
-      }
-
-      expect setting.read("{a}{suffix}") != setting.read("{b}{suffix}")
-    }
-  }
-}
-
-test "a choice is printed just as the limits list it" {
-  (suffix, others) = (each("", "A", "F", "도", "㎛", " x"), each("99 K", "off", "9B"))
-  for numeral in numerals() {
-    choice = "{numeral}{suffix}"
-    for limits in [choice, "{choice} | {others}", "{others} | {choice}"] {
-      setting = Setting.parse("x", limits)
-      takes_unit = limits == "{numeral} | 99 K"
-      listed = if takes_unit { "{numeral} K" } else { choice }
-      expect text_of(setting, setting.read(listed)) == listed
-      expect Printer(setting, []).limits_text()
-        == if takes_unit { "{listed} | 99 K" } else { limits }
-    }
-  }
-}
-
-test "equal quantities are the same choice, whatever else is listed" (
-  a: Minutes,
-  b: Minutes,
-  unit: TimeUnit,
-) {
-  respelled = Minutes { ..a, unit }.text()
-  for other in ["off", "0", "1A", "5 W", "2 rpm"] {
-    setting = Setting.parse("time", "{a.text()} | {other} | {b.text()}")
-    expect setting.read(respelled) == setting.read(a.text())
-    expect (setting.read(respelled) == setting.read(b.text())) == (a.count == b.count)
-    expect setting.read(respelled) != setting.read(other)
-  }
-}
-
-test "a range can end at .5" { expect limits_of("0 .. .5 Torr") == "0 Torr .. 0.5 Torr" }
-
-test "a range can have any two numbers as its ends, however they're written" {
-  in_order = ["-2e1", "-1.", "-.5", "0", ".25", "+.5", "0.75", "1.", "02", ".3e1", "4E0"]
-  (separator, unit) = (each(" .. ", " ~ ", "~"), each("", " W"))
-  for at, low in in_order {
-    for high in in_order[at..] {
-      // The ends that need this exponent are refused without it, as a test below checks.
-      needs_exponent = high is ".3e1" | "4E0" and low is not "-2e1" | "0" | ".3e1" | "4E0"
-      exponent = if needs_exponent { "e0" } else { "" }
-      setting = Setting.parse("x", "{low}{exponent}{separator}{high}{unit}")
-      ends = [low, high].map(end => text_of(setting, setting.read("{end}{unit}")))
-      expect stated_texts(setting) == ends
-    }
-  }
-}
-
-test "a number with no unit is a choice only if it's written as that choice is" {
-  others = each("", " | off", " | 9B", " | 9")
-  for listed in numerals() {
-    setting = Setting.parse("x", "{listed}{others}")
-    for written in numerals() {
-      is_equal = written.to_float() == listed.to_float()
-      if written == listed {
-        expect setting.allows(setting.read(written))
-      } else if is_equal or others == " | 9B" {
-        expect setting.read(written) fails :not_a_choice
-      } else {
-        expect not setting.allows(setting.read(written))
-      }
-    }
-  }
-}
-
-test "a number with a unit is a choice however it's written" {
-  (unit, others) = (each("A", " W", " rpm"), each("", " | off", " | 9B"))
-  for listed in numerals() {
-    setting = Setting.parse("x", "{listed}{unit}{others}")
-    for written in numerals().filter(written => written.to_float() == listed.to_float()) {
-      expect text_of(setting, setting.read("{written}{unit}")) == "{listed}{unit}"
-    }
-  }
-}
-
-test "a typeset minus doesn't make another label" {
-  for (listed, written) in [("−1", "-1"), ("-1", "−1")] {
-    setting = Setting.parse("x", "{listed} | 0 | 1")
-    expect text_of(setting, setting.read(written)) == listed
-  }
-}
-
-fn complaint_about(limits: Str) -> Text? {
-  _ = Setting.parse("x", limits) catch reason { return reason.message }
-  none
-}
-
-fn float_of(text: Str) -> F64 {
-  text.replace("−", "-").to_float() else panic("that's a number")
-}
-
-test "a range is refused just if its lower end might share the upper end's exponent" {
-  (separator, unit) = (each(" .. ", "~"), each("", " /cm2", "eV", " C", "Ea"))
-  digits = each("1", "-1", "0.5", "9", "0", "-0.0")
-  exponents = ["", "E15", "e+3", "e0", "E-6", "E−6"]
-  for (own_exponent, own_unit) in exponents.flat_map(own => [(own, ""), (own, unit)]) {
-    for exponent in exponents {
-      (low, high) = ("{digits}{own_exponent}", "5{exponent}")
-      complaint = complaint_about("{low}{own_unit}{separator}{high}{unit}")
-      if exponent != "" and own_exponent == "" and own_unit == "" and float_of(low) != 0.0 {
-        expect complaint is some(message) and message.contains("own exponent or unit")
-      } else if float_of(low) > float_of(high) {
-        expect complaint == BadLimits.backward.message
-      } else {
-        expect complaint is none
-      }
-    }
-  }
-}
-
-// A choice, and whether it would be another amount with a later choice's exponent.
-table Earlier | text: Str  | is_ambiguous: Bool {
-  whole       | "1"        | true
-  fraction    | "−.25"     | true
-  zero        | "-0.0"     | false
-  with_e      | "2e0"      | false
-  with_caret  | "3x10^15"  | false
-  raised      | "4 × 10⁻⁶" | false
-  word        | "none"     | false
-}
-
-test "choices are refused just if one might share the last one's exponent" (earlier: Set<Earlier>) {
-  start = earlier.map(choice => "{choice.text} | ").join("")
-  is_ambiguous = earlier.any(choice => choice.is_ambiguous)
-  for exponent in ["", "E15", "e0", "E−6", "*10^3", " × 10¹⁵"] {
-    for unit in ["", "/cm2", " /cm2", " eV", " C"] {
-      complaint = complaint_about("{start}5{exponent}{unit}")
-      if is_ambiguous and exponent != "" and unit.starts_with(" ") {
-        expect complaint is some(message) and message.contains("own exponent")
-      } else {
-        expect complaint is none
-      }
-
-      // Nothing is shared once another choice has a unit.
-      expect complaint_about("{start}7 eV | 5{exponent}{unit}") is none
-    }
-  }
-}
-
-// A choice, and its unit with any space before that. A bare number's unit is empty.
-table Listed | text: Str   | unit: Str? {
-  zero       | "0"         | ""
-  thirty     | "30"        | ""
-  negative   | "−1.50e1"   | ""
-  word       | "off"       | none
-  two_words  | "low power" | none
-  label      | "2A"        | "A"
-  unspaced   | "60s"       | "s"
-  seconds    | "30 sec"    | " sec"
-  minutes    | "0.5 분"    | " 분"
-  celsius    | "400 ℃"     | " ℃"
-  energy     | "5 eV"      | " eV"
-  unlisted   | "3e3 rpm"   | " rpm"
-}
-
-test "choices read as if each bare number had the unit that only the last one has" {
-  (first, last) = (each(Listed.all), each(Listed.all))
-  for middle in Listed.all {
-    is_only_unit = [first, middle].all(choice => choice.unit is none | some(""))
-    shared = if is_only_unit and last.unit is some(unit) and unit.starts_with(" ") {
-      unit
-    } else {
-      ""
-    }
-
-    meant = [first, middle, last].map(
-      choice => "{choice.text}{if choice.unit == "" { shared } else { "" }}"
-    )
-
-    limits = "{first.text} | {middle.text} | {last.text}"
-    if shared == " rpm" and [first, middle].has(:thirty) {  // 30 | 3e3 rpm might mean 30e3.
-      expect Setting.parse("x", limits) fails BadLimits.choices_exponent
-      continue
-    }
-
-    setting = Setting.parse("x", limits)
-    expect setting == Setting.parse("x", meant.join(" | "))
-    expect stated_texts(setting).all(text => meant.has(text))
-    for text in meant { expect setting.allows(setting.read(text)) }
-  }
-}
-
-test "choices rank as listed, and then other values by their amounts" {
-  (limits, ranking) = each(
-    ("-20 .. 450 C", "-30C 0F 0C 300K 100C 500C"),
-    ("N2 | Ar | He", "N2 Ar He"),
-    ("2.9 | 2.10", "2.9 2.10 1 2.2"),
-    ("100 | off | 50 W", "0.1kW off 50W -5W 75W 1kW"),
+  temperature = read_setting("temp", "-20 .. 450 C")
+  expect temperature.allows(read_value(temperature, each("-20 C", "0 C", "723.15 K")))
+  expect not temperature.allows(
+    read_value(temperature, each("-20.000000000000000001 C", "723.16 K"))
   )
-  setting = Setting.parse("x", limits)
-  values = ranking.words().map(text => setting.read(text))
-  for i, a in values {
-    for j, b in values { expect setting.is_in_order(a, b) == (i <= j) }
-  }
-}
-
-// What the limits allow, or why they're refused.
-fn meaning_of(limits: Str) -> List<Text> {
-  setting = Setting.parse("x", limits) catch reason { return [reason.message] }
-  setting.stated_values(:word("")).map(value => match (value, setting.unit) {
-    (:amount(amount), some(unit)) => exactly_in(unit, amount)
-    else => "a word"
-  })
-}
-
-test "limits mean the same however a power of ten is written" {
-  limits = each(
-    "1E-6 ~ 5@Torr",
-    "1@ .. 5@ Torr",
-    "1@ .. 9",
-    "1 ~ 5@ /cm2",
-    "0 ~ 5@/cm2",
-    "1 /cm2 ~ 5@ /cm2",
-    "0 | 1@ | off | 5@ /cm2",
-    "1@ | 5 W",
-    "1 | 2 | 5@ /cm2",
-    "1 | 2 | 5@/cm2",
-    "1 | 2 | 5@",
-    "5.0@ | 5@",
-    "5@ Torr",
-    "1@-5@ Torr",
-  )
-  exponent = each("15", "-5", "+3")
-  expected = meaning_of(limits.replace("@", "E{exponent}"))
-  for power in powers_of_ten(exponent) { expect meaning_of(limits.replace("@", power)) == expected }
-}
-
-// The ends that a range might have, from the lowest to the highest.
-table End       | text: Str | has_exponent: Bool {
-  negative      | "-20"     | false
-  tiny_negative | "−1E−6"   | true
-  zero          | "0"       | false
-  tiny          | "5x10^-5" | true
-  fraction      | ".5"      | false
-  whole         | "200"     | false
-  huge          | "5E15"    | true
-}
-
-test "a lone choice is refused just if a dash in it could be a range's" (low: End, high: End) {
-  for unit in ["", " C", "W", " cm-2", " s⁻¹"] {
-    for own_unit in ["", unit] {
-      is_ambiguous = high.has_exponent and not low.has_exponent and own_unit == "" and low != :zero
-      for dash in ["-", " - ", "−", "\u{2010}", "\u{2013}", " \u{2014} ", "\u{2015}"] {
-        choice = "{low.text}{own_unit}{dash}{high.text}{unit}"
-        if Int(low) <= Int(high) and not is_ambiguous {
-          expect complaint_about(choice) is some(message) and message.contains("a range with ..")
-        } else {
-          expect limits_of(choice) == choice
-        }
-
-        expect limits_of("{choice} | off") == "{choice} | off"
-      }
-    }
-  }
-}
-
-test "other choices with a dash stay as they are" {
-  limits =
-    each("1E-6 Torr", "1E-6", "1E15 cm-2", "-5 V", "-", "n-type", "1W-2V", "1-2-3", "1-2 | 3-4")
-  expect limits_of(limits) == limits
 }

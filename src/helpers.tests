@@ -35,6 +35,24 @@ pub fn lot_of(rows: Str) -> Text {
 
 pub fn quantity(text: Str) -> Quantity { Quantity.parse(text) else panic("that's a quantity") }
 
+// A whole number of minutes, written in one of several units.
+pub data Minutes { count: i8, unit: TimeUnit }
+pub type TimeUnit = minutes | seconds | milliseconds
+
+pub fn Minutes.text(self) -> Text {
+  match @unit {
+    :minutes => "{@count} min"
+    :seconds => "{Int(@count) * 60}s"
+    :milliseconds => "{Int(@count) * 6}e4 ms"
+  }
+}
+
+// Text that reads as a number, though it could just as well be a revision, a slot or a plane.
+pub fn number_labels() -> List<Text> {
+  endings = ["", "0", ".0", ".1", ".10", "E0", "E1"]
+  ["0", "1", "01", "+1", "2"].flat_map(start => endings.map(ending => "{start}{ending}"))
+}
+
 // How the value prints if no wafer calls for more digits.
 pub fn text_of(setting: Setting, value: Value) -> Text { Printer(setting, []).value_text(value) }
 

@@ -2,7 +2,8 @@
 // Overrides and results are kept as text, since a mistake in one spoils only what depends on it.
 import printf
 import unicode
-import ./equipment { BadLimits, Setting }
+import ./equipment { Setting }
+import ./limits_reader { BadLimits, read_setting }
 import ./printing
 import ./suboptions
 import ./units { Unit }
@@ -113,7 +114,7 @@ fn Notebook.add_setting(edit self, header: Str, limits: Str) {
 
   // An override loses the spaces around an equals sign, so a choice such as "O2 = 5%" has to too.
   tidy = suboptions.without_spaces_at_separators(limits)
-  setting = Setting.parse(name, tidy) catch reason { fail Mistake.bad_limits(reason) }
+  setting = read_setting(name, tidy) catch reason { fail Mistake.bad_limits(reason) }
   for value in printing.stated_texts(setting.limits, end => printing.exact_text(setting, end)) {
     if not is_writable(value) { fail Mistake.unwritable(value) }
   }

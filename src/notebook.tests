@@ -9,7 +9,7 @@ const sample = """
 
 test "each kind of line is read, and comments are skipped" {
   notebook = Notebook.parse(sample)
-  expect notebook.settings == [Setting.parse("temp", "200 .. 450 C")]
+  expect notebook.settings == [read_setting("temp", "200 .. 450 C")]
   expect notebook.recipes.values()
     == [Entry { line: 4, name: "standard", base: none, overrides: "temp=350C" }]
   expect notebook.wafers == [
@@ -29,7 +29,7 @@ test "full-width forms and decomposed Hangul read as they look" {
 
 test "a choice is spelled as an override would be" {
   expect Notebook.parse("setting x: O2 = 5% | \u{ff45}\u{301}").settings
-    == [Setting.parse("x", "O2=5% | \u{e9}")]
+    == [read_setting("x", "O2=5% | \u{e9}")]
 }
 
 fn mistake_in(input: [u8]) -> Text? {

@@ -1,7 +1,8 @@
 // Applies a list of overrides to the settings that it inherits.
-import ./equipment { BadValue, Setting, Value }
+import ./equipment { Setting, Value }
 import ./printing { Printer }
 import ./suboptions { Suboption }
+import ./value_reader { BadValue, read_value }
 
 // One place for each of the equipment's settings, which is none until something sets it.
 pub type Partial = List<Value?>
@@ -33,7 +34,7 @@ pub spec fn are_valid(settings: [Setting], overrides: [Suboption]) -> Bool {
   are_readable = every override in overrides {
     override is :known(key, some(text))
       and key < settings.size
-      and settings[key].read(text) succeeds
+      and read_value(settings[key], text) succeeds
   }
 
   are_distinct = every key in 0..settings.size {
@@ -50,7 +51,9 @@ pub spec fn override_of(overrides: [Suboption], key: Int) -> Suboption? {
 // The value is what the override's text reads as, or there's neither.
 pub spec fn reads_as(setting: Setting, override: Suboption?, value: Value?) -> Bool {
   given = override else return value is none
-  given is :known(_, some(text)) and setting.read(text) returns meant and value == some(meant)
+  given is :known(_, some(text))
+    and read_value(setting, text) returns meant
+    and value == some(meant)
 }
 
 pub fn apply(settings: [Setting], inherited: [Value?], overrides: [Suboption]) -> Partial {
@@ -61,7 +64,7 @@ pub fn apply(settings: [Setting], inherited: [Value?], overrides: [Suboption]) -
   // Every override takes effect.
   claim if succeeds {
     every override in overrides {
-      override is :known(key, some(text)) and result[key] == some(settings[key].read(text))
+      override is :known(key, some(text)) and result[key] == some(read_value(settings[key], text))
     }
   }
 
@@ -100,7 +103,7 @@ pub fn apply(settings: [Setting], inherited: [Value?], overrides: [Suboption]) -
         }
 
         text = written else fail BadOverride.no_value(setting.name)
-        value = setting.read(text) catch reason {
+        value = read_value(setting, text) catch reason {
           fail BadOverride.bad_value(setting.name, text, reason, key)
         }
 

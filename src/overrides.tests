@@ -1,13 +1,14 @@
 import ./helpers { text_of }
+import ./limits_reader { read_setting }
 
 // Applies the list to a recipe that sets temp and gas. Returns the settings, or the problem.
 fn outcome(list: Str) -> Text {
   settings = [
-    Setting.parse("temp", "200 .. 450 C"),
-    Setting.parse("gas", "Ar | N2"),
-    Setting.parse("time", "0 .. 600 s"),
+    read_setting("temp", "200 .. 450 C"),
+    read_setting("gas", "Ar | N2"),
+    read_setting("time", "0 .. 600 s"),
   ]
-  inherited: Partial = [settings[0].read("350 C"), settings[1].read("Ar"), none]
+  inherited: Partial = [read_value(settings[0], "350 C"), read_value(settings[1], "Ar"), none]
   overrides = suboptions.split(list, settings.map(setting => copy setting.name))
   values = apply(settings, inherited, overrides) catch problem {
     return problem.message(settings.map(setting => Printer(setting, [])))

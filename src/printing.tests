@@ -1,5 +1,7 @@
-import ./helpers { exactly_in, quantity }
+import ./helpers { exactly_in, number_labels, quantity, text_of }
+import ./limits_reader { read_setting }
 import ./units { Quantity }
+import ./value_reader { read_value }
 
 fn written_in(unit: Str, text: Str) -> Text {
   result_text(quantity("1 {unit}").unit, quantity(text).amount)
@@ -83,6 +85,21 @@ test "an amount prints in full, or else as the nearest four digits" (digits: i32
 
 test "the largest and the smallest amounts print as accurately" {
   check_printing(quantity("{each("9.87654321e999", "-1.23456789e-999")} {each("Pa", "F", "s")}"))
+}
+
+test "a choice is printed just as the limits list it" {
+  (suffix, others) = (each("", "A", "F", "도", "㎛", " x"), each("99 K", "off", "9B"))
+  for numeral in number_labels() {
+    choice = "{numeral}{suffix}"
+    for limits in [choice, "{choice} | {others}", "{others} | {choice}"] {
+      setting = read_setting("x", limits)
+      takes_unit = limits == "{numeral} | 99 K"
+      listed = if takes_unit { "{numeral} K" } else { choice }
+      expect text_of(setting, read_value(setting, listed)) == listed
+      expect Printer(setting, []).limits_text()
+        == if takes_unit { "{listed} | 99 K" } else { limits }
+    }
+  }
 }
 
 test "a raised minus in a unit that isn't listed is written so that it reads back" {

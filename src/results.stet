@@ -1,6 +1,5 @@
 // Reads what was measured on each wafer, or says why its results can't be used. That comes after
 // the wafers have been expanded, so that results have no say in which of them are compared.
-import ./equipment
 import ./expansion { LeftOut, Reason, Wafer }
 import ./notebook { Measurement, Notebook }
 import ./overrides { BadOverride }
@@ -8,6 +7,7 @@ import ./ratio { Ratio }
 import ./records { Record }
 import ./suboptions { Suboption }
 import ./units { Quantity }
+import ./value_reader
 
 // One wafer's results, by the position of their measurement. Each is in its dimension's base unit,
 // and the unit that it was written in isn't kept.
@@ -26,7 +26,7 @@ fn add_amount(edit amounts: Amounts, measurements: [Measurement], given: Subopti
       Measurement { name, unit } = measurements[key]
       if amounts.has(key) { fail BadOverride.repeated_key(name) }
       text = written else fail BadOverride.no_value(name)
-      amounts[key] = equipment.amount_for(unit, Quantity.parse(text)) catch reason {
+      amounts[key] = value_reader.amount_for(unit, Quantity.parse(text)) catch reason {
         fail BadOverride.bad_value(name, text, reason, none)
       }
     }

@@ -1,4 +1,5 @@
 import ./helpers { Level, Levels, digit_rows, level_rows, text_of }
+import ./limits_reader { read_setting }
 import ./tangles
 
 fn tangled_in(rows: [Row], width: Size) -> List<Size> {
@@ -7,7 +8,7 @@ fn tangled_in(rows: [Row], width: Size) -> List<Size> {
 
 // All three settings have the same limits.
 fn suggested(limits: Str, text: Str) -> Text {
-  setting = Setting.parse("x", limits)
+  setting = read_setting("x", limits)
   rows = digit_rows(text)
   suggestions = suggest(List.filled(3, setting), rows, tangled_in(rows, 3))
   suggestions.map(extra => extra.values.map(value => text_of(setting, value)).join("")).join(" ")
@@ -52,7 +53,7 @@ table Allowed | limits: Str | digits: Str {
 fn Allowed.has(self, level: Level) -> Bool { @digits.contains("{level}") }
 
 test "the suggestions separate every setting that can be" (levels: Levels, allowed: [Allowed; 4]) {
-  settings = allowed.map(kind => Setting.parse("x", kind.limits))
+  settings = allowed.map(kind => read_setting("x", kind.limits))
   rows = Set.of(level_rows(levels)).keys()
   tangled = tangled_in(rows, 4)
   extra = suggest(settings, rows, tangled).map(suggestion => copy suggestion.values)
@@ -75,7 +76,7 @@ test "the suggestions separate every setting that can be" (levels: Levels, allow
 test "inside the limits, each wafer separates at least one setting" (levels: Levels) {
   rows = Set.of(level_rows(levels)).keys()
   tangled = tangled_in(rows, 4)
-  extra = suggest(List.filled(4, Setting.parse("x", "0..3")), rows, tangled)
+  extra = suggest(List.filled(4, read_setting("x", "0..3")), rows, tangled)
   expect extra.size <= tangled.size
   expect tangled_in(rows + extra.map(suggestion => copy suggestion.values), 4).is_empty()
 }
