@@ -1,6 +1,7 @@
 // The equipment's settings, and which values their limits allow.
 import ./ratio { Ratio }
-import ./units { Quantity, Unit }
+import ./terms { Term }
+import ./units { Unit }
 
 // An amount is in the base unit of its setting's dimension.
 pub type Value = amount(Ratio) | word(Text)
@@ -8,13 +9,7 @@ pub type Value = amount(Ratio) | word(Text)
 pub data Range { low: Ratio, high: Ratio } where low.is_at_most(high)
 
 // A choice keeps its text, since one that reads as a number may be a label, such as 2.10 or 1F.
-pub data Choice { text: Text, quantity: Quantity?, value: Value }
-
-// `quantity` is what the text reads as, if anything.
-pub fn Choice.matches(self, text: Str, quantity: Quantity?) -> Bool {
-  @text == text or (@quantity is some(own) and quantity is some(other) and own.is_same_as(other))
-}
-
+pub data Choice { term: Term, value: Value }
 pub type Choices = List<Choice> where it.size > 0
 pub type Limits = range(Range) | one_of(Choices)
 

@@ -2,6 +2,7 @@
 import ./equipment { Choice, Range, Setting, Value }
 import ./numerals
 import ./ratio { Ratio }
+import ./terms { Term }
 import ./units { Quantity, Unit }
 
 pub table BadLimits | message: Str {
@@ -20,24 +21,24 @@ pub fn read_setting(name: Str, limits: Str) -> Setting {
   if limits.contains("...") { fail BadLimits.not_numbers }  // "1...5" could end at 5 or at .5.
   (low, high) = limits.cut_text(if limits.has('~') { "~" } else { ".." })
   if high is some(upper) {
-    parse_range(name, low.trim(), upper.trim())
+    read_range(name, Term(low.trim()), Term(upper.trim()))
   } else {
-    parse_choices(name, limits)
+    read_choices(name, limits.split('|').map(text => Term(text.trim())))
   }
 }
 
 // The 1 in 1~5E15, or in 1 | 5E15 /cm2, may mean 1 or 1E15. Zero is the same either way.
-fn might_share_exponent(text: Str, last: Str) -> Bool {
-  if numerals.has_exponent(text) or not numerals.has_exponent(last) { return false }
-  Quantity.parse(text) is some(number) and number.is_bare() and number.amount != Ratio(0)
+fn might_share_exponent(term: Term, last: Term) -> Bool {
+  if not numerals.has_exponent(last.text) or numerals.has_exponent(term.text) { return false }
+  term.bare_number() is some(number) and number != Ratio(0)
 }
 
-fn parse_range(name: Str, low_text: Str, high_text: Str) -> Setting {
-  low = Quantity.parse(low_text) else fail BadLimits.not_numbers
-  high = Quantity.parse(high_text) else fail BadLimits.not_numbers
+fn read_range(name: Str, lower: Term, upper: Term) -> Setting {
+  low = lower.quantity else fail BadLimits.not_numbers
+  high = upper.quantity else fail BadLimits.not_numbers
   shares_unit = low.is_bare()
   if not shares_unit and low.unit.dimension != high.unit.dimension { fail BadLimits.mixed_units }
-  if might_share_exponent(low_text, high_text) { fail BadLimits.shared_exponent }
+  if might_share_exponent(lower, upper) { fail BadLimits.shared_exponent }
 
   lowest = if shares_unit { high.unit.amount_of(low.amount) } else { low.amount }
   if not lowest.is_at_most(high.amount) { fail BadLimits.backward }
@@ -45,60 +46,79 @@ fn parse_range(name: Str, low_text: Str, high_text: Str) -> Setting {
   Setting { name, unit, limits: :range(Range { low: lowest, high: high.amount }) }
 }
 
+fn read_choices(name: Str, written: [Term]) -> Setting {
+  with_units = with_shared_unit(written)
+  listed = with_units else written
+
+  last = written[written.size - 1]
+  if with_units is not none and written.any(term => might_share_exponent(term, last)) {
+    fail BadLimits.choices_exponent
+  }
+
+  if listed.any(term => term.text.is_empty() or term.text.has(',')) { fail BadLimits.no_limits }
+  if spells_a_number_two_ways(listed) { fail BadLimits.same_number }
+  is_one_choice = listed.all(term => term.matches(listed[0]))
+  if is_one_choice and is_dashed_range(listed[0].text) { fail BadLimits.dashed_range }
+
+  unit = common_unit(listed)
+  Setting { name, unit, limits: :one_of(distinct_choices(listed, are_amounts: unit is not none)) }
+}
+
+// Turns 30 | 60 | 90 s into 30 s | 60 s | 90 s. Returns none unless just the last choice has a
+// unit. That has to follow a space, since the A of 1 | 2 | 2A is part of a label.
+fn with_shared_unit(written: [Term]) -> List<Term>? {
+  last = try written.last()
+  if not last.has_unit() or written.count(term => term.has_unit()) > 1 { return none }
+  symbol = try last.text.cut_last(' ').1
+  unit = try Unit.named(symbol)  // The space in 5 x10^3W is inside its number.
+  written.map(term => term.with_unit(symbol, unit))
+}
+
+// 2.1 | 2.10 may be one number or two revisions. A wrong guess would make a false fair pair.
+fn spells_a_number_two_ways(listed: [Term]) -> Bool {
+  var first_spelling = Map<Quantity, Text>()
+  for term in listed {
+    quantity = term.quantity else continue
+    if first_spelling.get_or_insert(quantity, term.text) != term.text { return true }
+  }
+
+  false
+}
+
 // Whether the text would be a valid range with .. in place of one of its dashes.
 fn is_dashed_range(written: Str) -> Bool {
   text = numerals.with_plain_minus(written)
   for at, byte in text.bytes {
     if byte != '-' { continue }
-    _ = parse_range("", text[..at].trim(), text[at + 1..].trim()) catch _ { continue }
+    lower = Term(text[..at].trim())
+    if lower.quantity is none { continue }  // This spares reading the rest again at every dash.
+    _ = read_range("", lower, Term(text[at + 1..].trim())) catch _ { continue }
     return true
   }
 
   false
 }
 
-fn is_bare_number(text: Str) -> Bool { Quantity.parse(text) is some(number) and number.is_bare() }
-
-// Turns 30 | 60 | 90 s into 30 s | 60 s | 90 s. Only the last choice may have a unit, and it has to
-// follow a space, since the A of 1 | 2 | 2A is part of a label.
-fn with_shared_unit(take choices: List<Text>) -> List<Text> {
-  last = choices.last() else return choices
-  (_, some(unit)) = last.cut_last(' ') else return choices
-  if Unit.named(unit) is none { return choices }  // The space in 5 x10^3W is inside its number.
-  with_units = choices.filter(text => Quantity.parse(text) is not none and not is_bare_number(text))
-  if with_units != [last] { return choices }
-  if choices.any(text => might_share_exponent(text, last)) { fail BadLimits.choices_exponent }
-  choices.map(text => if is_bare_number(text) { "{text} {unit}" } else { copy text })
+// Returns the first quantity's unit, if all the others convert to it. Choices such as 1A | 1B | 1C
+// begin with numbers, but they're labels.
+fn common_unit(listed: [Term]) -> Unit? {
+  found = listed.filter_map(term => copy term.quantity?.unit)
+  first = try found.first()
+  if found.all(unit => unit.dimension == first.dimension) { first } else { none }
 }
 
-// Choices such as 1A | 1B | 1C begin with numbers, but they're labels. They're only amounts if
-// their units convert to each other.
-fn parse_choices(name: Str, limits: Str) -> Setting {
-  written = with_shared_unit(limits.split('|').map(text => copy text.trim()))
-  if written.any(text => text.is_empty() or text.has(',')) { fail BadLimits.no_limits }
-
-  quantities = written.filter_map(text => Quantity.parse(text))
-  are_alike = quantities.all(quantity => quantity.unit.dimension == quantities[0].unit.dimension)
-  var choices = List<Choice>(), first_spelling = Map<Quantity, Text>()
-  for text in written {
-    quantity = Quantity.parse(text)
-
-    // 2.1 | 2.10 may be one number or two revisions. A wrong guess would make a false fair pair.
-    if quantity is some(key) and first_spelling.get_or_insert(key, text) != text {
-      fail BadLimits.same_number
+// A choice that's listed again keeps its first spelling.
+fn distinct_choices(listed: [Term], are_amounts: Bool) -> List<Choice> {
+  var choices = List<Choice>()
+  for term in listed {
+    if choices.any(earlier => earlier.term.matches(term)) { continue }
+    value: Value = match term.quantity {
+      some(quantity) if are_amounts => :amount(quantity.amount)
+      else => :word(term.text)
     }
 
-    if choices.any(earlier => earlier.matches(text, quantity)) { continue }
-    value: Value = if are_alike and quantity is some(own) {
-      :amount(own.amount)
-    } else {
-      :word(text)
-    }
-
-    choices.push(Choice { text, quantity, value })
+    choices.push(Choice { term, value })
   }
 
-  if choices is [only] and is_dashed_range(only.text) { fail BadLimits.dashed_range }
-  unit: Unit? = if are_alike and quantities.first() is some(first) { first.unit } else { none }
-  Setting { name, unit, limits: :one_of(choices) }
+  choices
 }

@@ -35,7 +35,7 @@ fn Form.of_amount(unit: Unit, amount: Ratio) -> Form {
 fn Form.of_value(setting: Setting, value: Value) -> Form {
   if setting.limits is :one_of(choices)
       and choices.first_where(listed => listed.value == value) is some(choice) {
-    return :unrounded(choice.text)
+    return :unrounded(choice.term.text)
   }
 
   match value {
@@ -93,7 +93,7 @@ pub fn Printer.limits_text(self) -> Text {
 pub fn stated_texts(limits: Limits, end_text: fn(Value) -> Text) -> List<Text> {
   match limits {
     :range(range) => [end_text(:amount(range.low)), end_text(:amount(range.high))]
-    :one_of(choices) => choices.map(choice => copy choice.text)
+    :one_of(choices) => choices.map(choice => copy choice.term.text)
   }
 }
 

@@ -2,6 +2,7 @@
 import ./equipment { Setting, Value }
 import ./numerals
 import ./ratio { Ratio }
+import ./terms { Term }
 import ./units { Quantity, Unit }
 
 pub table BadValue | message: Str {
@@ -13,12 +14,12 @@ pub table BadValue | message: Str {
 
 // An amount may be outside the limits, since a record says what was really run.
 pub fn read_value(setting: Setting, text: Str) -> Value {
-  parsed = Quantity.parse(text)
+  term = Term(text)
   if setting.limits is :one_of(choices)
-      and choices.first_where(listed => listed.matches(text, parsed)) is some(choice) {
+      and choices.first_where(listed => listed.term.matches(term)) is some(choice) {
     // A bare number may be a label, and mask 2.1 isn't mask 2.10.
-    is_label = parsed is some(number) and number.is_bare()
-    if is_label and numerals.with_plain_minus(text) != numerals.with_plain_minus(choice.text) {
+    is_label = term.bare_number() is not none
+    if is_label and numerals.with_plain_minus(text) != numerals.with_plain_minus(choice.term.text) {
       fail BadValue.not_a_choice
     }
 
@@ -26,7 +27,7 @@ pub fn read_value(setting: Setting, text: Str) -> Value {
   }
 
   unit = setting.unit else fail BadValue.not_a_choice
-  :amount(amount_for(unit, parsed))
+  :amount(amount_for(unit, term.quantity))
 }
 
 // Returns the quantity's amount in the base unit, so long as it converts to `unit`.
