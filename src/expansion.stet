@@ -1,5 +1,6 @@
 // Expands each wafer's chain of recipes into its full settings, or says why it can't be.
 import ./equipment { Setting, Value }
+import ./key_lists
 import ./notebook { Entry, Notebook }
 import ./overrides { BadOverride, Partial }
 import ./printing { Printer }
@@ -21,19 +22,17 @@ pub type Reason =
   | circular
   | unset(setting: Text)
   | shared_name
-  | not_compared  // Only results are left out for this.
 
 pub fn Reason.message(self, printers: [Printer]) -> Text {
   match self {
     :bad_override(problem) => problem.message(printers)
-    :hidden_overrides => "its comment looks like more overrides"
+    :hidden_overrides => key_lists.comment_message
     :no_base => "it has no base recipe"
     :unknown_base(name) => "there's no recipe named \"{name}\""
     :unusable_base(name) => "its base recipe {name} is left out"
     :circular => "its base recipes go round in a circle"
     :unset(setting) => "nothing sets {setting}"
     :shared_name => "another wafer has the same name"
-    :not_compared => "there's no compared wafer of that name"
   }
 }
 

@@ -11,16 +11,18 @@ import ./units { Unit }
 // Something that's measured on a wafer once it has been run.
 pub data Measurement { name: Text, unit: Unit }
 
-// A recipe or a wafer, written as `NAME = BASE: OVERRIDES # COMMENT`, or a line of a wafer's
-// results, which has no base.
+// A recipe or a wafer, written as `NAME = BASE: OVERRIDES # COMMENT`.
 pub data Entry { line: Int, name: Text, base: Text?, overrides: Text, comment: Text = "" }
+
+// Some of a wafer's results, written as `WAFER: RESULTS # COMMENT`.
+pub data ResultLine { line: Int, wafer: Text, results: Text, comment: Text }
 
 pub data Notebook {
   settings: List<Setting> = [],
   recipes: Map<Text, Entry> = Map(),
   wafers: List<Entry> = [],
   measurements: List<Measurement> = [],
-  results: List<Entry> = [],
+  result_lines: List<ResultLine> = [],
 }
 
 pub type Mistake =
@@ -143,7 +145,7 @@ fn Notebook.add_line(edit self, line: Int, written: Str) {
     "measure" => @add_measurement(header, body)
     "wafer" => @wafers.push(read_entry(line, header, body, comment))
     "result" =>
-      @results.push(Entry { line, name: read_name(header), base: none, overrides: body, comment })
+      @result_lines.push(ResultLine { line, wafer: read_name(header), results: body, comment })
     "recipe" => {
       recipe = read_entry(line, header, body, comment)
       if @recipes.has(recipe.name) { fail Mistake.defined_twice(recipe.name) }

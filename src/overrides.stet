@@ -1,5 +1,6 @@
 // Applies a list of overrides to the settings that it inherits.
 import ./equipment { Setting, Value }
+import ./key_lists { BadKey }
 import ./printing { Printer }
 import ./suboptions { Suboption }
 import ./value_reader { BadValue, read_value }
@@ -7,21 +8,16 @@ import ./value_reader { BadValue, read_value }
 // One place for each of the equipment's settings, which is none until something sets it.
 pub type Partial = List<Value?>
 
-pub type BadOverride =
-  | unknown_key(written: Text)
-  | repeated_key(key: Text)
-  | no_value(key: Text)
-  | bad_value(key: Text, written: Text, BadValue, setting: Size?)  // A result has no setting.
+pub type BadOverride = bad_key(BadKey) | bad_value(setting: Size, written: Text, BadValue)
 
 // The limits are only written here, since their digits depend on which wafers are compared.
 pub fn BadOverride.message(self, printers: [Printer]) -> Text {
   match self {
-    :unknown_key(written) => "unknown key in \"{written}\""
-    :repeated_key(key) => "{key} is given more than once"
-    :no_value(key) => "{key} has no value"
-    :bad_value(key, written, reason, none) => "\"{key}={written}\" {reason.message}"
-    :bad_value(key, written, reason, some(at)) =>
-      "\"{key}={written}\" {reason.message} (the limits are {printers[at].limits_text()})"
+    :bad_key(problem) => problem.message(key => copy printers[key].setting.name)
+    :bad_value(at, written, problem) => {
+      printer = printers[at]
+      "{problem.message(printer.setting.name, written)} (the limits are {printer.limits_text()})"
+    }
   }
 }
 
@@ -93,24 +89,20 @@ pub fn apply(settings: [Setting], inherited: [Value?], overrides: [Suboption]) -
       overrides[..at].count(done => sets(done, key)) == if is_given[key] { 1 } else { 0 }
     }
 
-    match override {
-      :unknown(written) => fail BadOverride.unknown_key(written)
-      :known(key, written) => {
-        setting = settings[key]
-        if is_given[key] {
-          prove overrides.count(done => sets(done, key)) >= 2
-          fail BadOverride.repeated_key(setting.name)
-        }
-
-        text = written else fail BadOverride.no_value(setting.name)
-        value = read_value(setting, text) catch reason {
-          fail BadOverride.bad_value(setting.name, text, reason, key)
-        }
-
-        values[key] = value
-        is_given[key] = true
-      }
+    prove if override is :known(key, _) and is_given.get(key) == true {
+      overrides.count(done => sets(done, key)) >= 2
     }
+
+    (key, text) = key_lists.key_and_text(override, named => is_given[named]) catch problem {
+      fail BadOverride.bad_key(problem)
+    }
+
+    value = read_value(settings[key], text) catch problem {
+      fail BadOverride.bad_value(key, text, problem)
+    }
+
+    values[key] = value
+    is_given[key] = true
   }
 
   values

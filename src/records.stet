@@ -1,6 +1,8 @@
-// The recipes and wafers with their overrides split, and what those say about a wafer's settings.
-// Splitting is done first and all at once, since a claim can't call C.
+// The recipes and wafers, with their overrides split and their comments checked for more. That's
+// done first and all at once, since a claim can't call C. The spec functions say which wafers are
+// to be compared and with what settings, and expansion.stet is proved against them.
 import ./equipment { Setting, Value }
+import ./key_lists
 import ./notebook { Entry, Notebook }
 import ./overrides
 import ./suboptions { Suboption }
@@ -22,20 +24,13 @@ pub fn Records.new(notebook: Notebook) -> Records {
   Records { settings: notebook.settings, recipes, wafers }
 }
 
-// The # in "target=Ti # 2, time=30s" may have been meant as part of a value. A comment looks like
-// the rest of such a list if it has a comma, then a key, then an equals sign.
-fn looks_like_overrides(comment: Str, keys: [Text]) -> Bool {
-  (_, some(rest)) = comment.cut(',') else return false
-  rest.split(',').any(item => item.cut('=') is (key, some(_)) and keys.has(key.trim()))
-}
-
-pub fn Record.new(entry: Entry, keys: [Text]) -> Record {
+fn Record.new(entry: Entry, keys: [Text]) -> Record {
   claim result.entry == entry
 
   Record {
     entry,
     overrides: suboptions.split(entry.overrides, keys),
-    has_hidden_overrides: looks_like_overrides(entry.comment, keys),
+    has_hidden_overrides: key_lists.goes_on_in(entry.comment, keys),
   }
 }
 

@@ -33,18 +33,29 @@ fn aligned(rows: [List<Text>]) -> List<Text> {
   unicode.format_table(rows, []).lines().map(line => copy line)
 }
 
-fn left_out_lines(printers: [Printer], kind: Str, entries: [LeftOut]) -> List<Text> {
+fn left_out_line(kind: Str, name: Str, line: Int, reason: Str) -> Text {
+  "{kind} {name} (line {line}): {reason}"
+}
+
+fn entries_left_out(printers: [Printer], kind: Str, entries: [LeftOut]) -> List<Text> {
   entries
     .sorted_by(left => left.entry.line)
     .map(
-      left => "{kind} {left.entry.name} (line {left.entry.line}): {left.reason.message(printers)}"
+      left => left_out_line(kind, left.entry.name, left.entry.line, left.reason.message(printers))
     )
 }
 
+fn results_left_out(results: Results) -> List<Text> {
+  results.left_out.sorted_by(left => left.source.line).map(left => {
+    reason = left.reason.message(results.measurements)
+    left_out_line("result", left.source.wafer, left.source.line, reason)
+  })
+}
+
 fn left_out(printers: [Printer], experiment: Experiment, results: Results) -> List<Text> {
-  left_out_lines(printers, "recipe", experiment.recipes_left_out.values())
-    + left_out_lines(printers, "wafer", experiment.wafers_left_out)
-    + left_out_lines(printers, "result", results.left_out)
+  entries_left_out(printers, "recipe", experiment.recipes_left_out.values())
+    + entries_left_out(printers, "wafer", experiment.wafers_left_out)
+    + results_left_out(results)
 }
 
 fn outside_limits(printers: [Printer], experiment: Experiment) -> List<Text> {

@@ -1,13 +1,30 @@
 // Reads what was measured on each wafer, or says why its results can't be used. That comes after
 // the wafers have been expanded, so that results have no say in which of them are compared.
-import ./expansion { LeftOut, Reason, Wafer }
-import ./notebook { Measurement, Notebook }
-import ./overrides { BadOverride }
+import ./expansion { Wafer }
+import ./key_lists { BadKey }
+import ./notebook { Measurement, Notebook, ResultLine }
 import ./ratio { Ratio }
-import ./records { Record }
-import ./suboptions { Suboption }
+import ./suboptions
 import ./units { Quantity }
-import ./value_reader
+import ./value_reader { BadValue, amount_for }
+
+pub type BadResult =
+  | bad_key(BadKey)
+  | bad_value(measurement: Size, written: Text, BadValue)
+  | hidden_results
+  | not_compared
+
+pub fn BadResult.message(self, measurements: [Measurement]) -> Text {
+  match self {
+    :bad_key(problem) => problem.message(key => copy measurements[key].name)
+    :bad_value(at, written, problem) => problem.message(measurements[at].name, written)
+    :hidden_results => key_lists.comment_message
+    :not_compared => "there's no compared wafer of that name"
+  }
+}
+
+// The first problem in a wafer's results, which leaves them all out, and the line that has it.
+pub data ResultsLeftOut { source: ResultLine, reason: BadResult }
 
 // One wafer's results, by the position of their measurement. Each is in its dimension's base unit,
 // and the unit that it was written in isn't kept.
@@ -16,37 +33,32 @@ pub type Amounts = Map<Size, Ratio>
 pub data Results {
   measurements: List<Measurement>,
   by_wafer: Map<Text, Amounts>,
-  left_out: List<LeftOut>,  // Each has the line of its wafer's first problem.
+  left_out: List<ResultsLeftOut>,
 }
 
-fn add_amount(edit amounts: Amounts, measurements: [Measurement], given: Suboption) {
-  match given {
-    :unknown(written) => fail BadOverride.unknown_key(written)
-    :known(key, written) => {
-      Measurement { name, unit } = measurements[key]
-      if amounts.has(key) { fail BadOverride.repeated_key(name) }
-      text = written else fail BadOverride.no_value(name)
-      amounts[key] = value_reader.amount_for(unit, Quantity.parse(text)) catch reason {
-        fail BadOverride.bad_value(name, text, reason, none)
-      }
+// `keys` has the measurements' names.
+fn add_line(edit amounts: Amounts, measurements: [Measurement], keys: [Text], source: ResultLine) {
+  for item in suboptions.split(source.results, keys) {
+    (key, text) = key_lists.key_and_text(item, named => amounts.has(named)) catch problem {
+      fail BadResult.bad_key(problem)
+    }
+
+    amounts[key] = amount_for(measurements[key].unit, Quantity.parse(text)) catch problem {
+      fail BadResult.bad_value(key, text, problem)
     }
   }
+
+  if key_lists.goes_on_in(source.comment, keys) { fail BadResult.hidden_results }
 }
 
 // Reads one wafer's lines as a single list.
-fn read_lines(measurements: [Measurement], lines: [Record]) -> Amounts {
-  claim if fails LeftOut(left) { lines.any(line => line.entry == left.entry) }
+fn read_lines(measurements: [Measurement], keys: [Text], lines: [ResultLine]) -> Amounts {
+  claim if fails ResultsLeftOut(left) { lines.has(left.source) }
 
   var amounts = Amounts()
-  for line in lines {
-    for given in line.overrides {
-      add_amount(edit amounts, measurements, given) catch problem {
-        fail LeftOut { entry: line.entry, reason: :bad_override(problem) }
-      }
-    }
-
-    if line.has_hidden_overrides {
-      fail LeftOut { entry: line.entry, reason: :hidden_overrides }
+  for source in lines {
+    add_line(edit amounts, measurements, keys, source) catch reason {
+      fail ResultsLeftOut { source, reason }
     }
   }
 
@@ -57,20 +69,19 @@ pub fn Results.new(notebook: Notebook, compared: [Wafer]) -> Results {
   claim every name, _ in result.by_wafer { compared.any(wafer => wafer.name == name) }
 
   // A wafer's results are either used or reported, and never both.
-  claim every entry in notebook.results {
-    result.by_wafer.has(entry.name) != result.left_out.any(left => left.entry.name == entry.name)
+  claim every source in notebook.result_lines {
+    result.by_wafer.has(source.wafer)
+      != result.left_out.any(left => left.source.wafer == source.wafer)
   }
 
   keys = notebook.measurements.map(measurement => copy measurement.name)
-  records = notebook.results.map(entry => Record(entry, keys))
-  prove records.map(record => record.entry) == notebook.results
-  groups = records.group_by(record => copy record.entry.name)
+  groups = notebook.result_lines.group_by(source => copy source.wafer)
 
   names = Set.of(compared.map(wafer => copy wafer.name))
-  var by_wafer = Map<Text, Amounts>(), left_out = List<LeftOut>()
+  var by_wafer = Map<Text, Amounts>(), left_out = List<ResultsLeftOut>()
   for name, lines in groups {
     invariant every other: Text {
-      is_reported = left_out.any(left => left.entry.name == other)
+      is_reported = left_out.any(left => left.source.wafer == other)
       if groups.has(other) and not _rest.has(other) {
         by_wafer.has(other) != is_reported
       } else {
@@ -79,11 +90,11 @@ pub fn Results.new(notebook: Notebook, compared: [Wafer]) -> Results {
     }
 
     if not names.has(name) {
-      left_out.push(LeftOut { entry: lines[0].entry, reason: :not_compared })
+      left_out.push(ResultsLeftOut { source: lines[0], reason: :not_compared })
       continue
     }
 
-    by_wafer[name] = read_lines(notebook.measurements, lines) catch left {
+    by_wafer[name] = read_lines(notebook.measurements, keys, lines) catch left {
       left_out.push(left)
       continue
     }

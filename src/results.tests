@@ -23,7 +23,11 @@ fn outcome(lines: Str) -> Text {
     }
   }
 
-  (parts + results.left_out.map(left => "{left.entry.line}: {left.reason.message([])}")).join("; ")
+  (
+    parts + results.left_out.map(
+      left => "{left.source.line}: {left.reason.message(results.measurements)}"
+    )
+  ).join("; ")
 }
 
 test outcome {
@@ -84,5 +88,5 @@ test "each wafer's lines are one list, however they're mixed with others" (lines
   notebook = Notebook.parse("{text}{lot}\nwafer first = r\nwafer second = r")
   results = Results(notebook, expansion.expand(notebook).wafers)
   expect results.by_wafer == usable
-  expect results.left_out.map(left => left.entry.line).sorted() == problem_lines.values()
+  expect results.left_out.map(left => left.source.line).sorted() == problem_lines.values()
 }

@@ -5,12 +5,14 @@ import ./ratio { Ratio }
 import ./terms { Term }
 import ./units { Quantity, Unit }
 
-pub table BadValue | message: Str {
+pub table BadValue | complaint: Str {
   not_a_choice     | "isn't one of the choices"
   not_a_number     | "isn't a number with a unit"
   no_unit          | "has no unit"
   wrong_unit       | "has a unit that doesn't convert"
 }
+
+pub fn BadValue.message(self, key: Str, written: Str) -> Text { "\"{key}={written}\" {@complaint}" }
 
 // An amount may be outside the limits, since a record says what was really run.
 pub fn read_value(setting: Setting, text: Str) -> Value {
