@@ -141,10 +141,9 @@ pub fn Advice.new(experiment: Experiment, runs: Runs, tangled: [Size]) -> Advice
   all_runs = Runs(wafers)
   gained = all_runs.pairs.filter(pair => tangled.has(pair.setting))
   stuck = tangled.filter(at => not gained.any(pair => pair.setting == at))
-  positions = List.filled_by(experiment.settings.size, at => Size(at))
-  newly_tangled = positions.filter(
-    at => not tangled.has(at) and tangles.varies_with_no_pair(all_runs.rows, all_runs.pairs, at)
-  )
+  tangled_afterward =
+    tangles.settings_with_no_pair(all_runs.rows, experiment.settings.size, all_runs.pairs)
+  newly_tangled = tangled_afterward.filter(at => not tangled.has(at))
 
   spec planned_rows = runs.rows + planned.map(suggestion => suggestion.values)
   prove rows_of(wafers) == rows_of(experiment.wafers) + planned.map(suggestion => suggestion.values)

@@ -6,7 +6,7 @@ import ./expansion { Experiment, Row, Wafer }
 import ./findings { Runs, rows_of }
 import ./ratio { Ratio }
 import ./statistics { Margin, Noise }
-import ./tangles
+import ./tangles { settings_with_no_pair, varies }
 
 part proofs/effects
 
@@ -64,22 +64,6 @@ fn measured_runs(experiment: Experiment, runs: Runs, amounts: Map<Text, Ratio>) 
   kept
 }
 
-spec fn varies(rows: [Row], setting: Int) -> Bool {
-  any a in rows {
-    any b in rows { a.get(setting) != b.get(setting) }
-  }
-}
-
-fn settings_with_no_pair(runs: Runs, width: Size) -> List<Size> {
-  require runs.rows.all(row => row.size == width)
-  claim every at in 0..width {
-    result.has(at) == (varies(runs.rows, at) and not runs.pairs.any(pair => pair.setting == at))
-  }
-
-  positions = List.filled_by(width, at => Size(at))
-  positions.filter(at => tangles.varies_with_no_pair(runs.rows, runs.pairs, at))
-}
-
 // `amounts` has the results by the name of their wafer.
 pub fn Effects.new(experiment: Experiment, all_runs: Runs, amounts: Map<Text, Ratio>) -> Effects {
   proved require all_runs.group(experiment.wafers), all_runs.pair_fairly(experiment.wafers)
@@ -116,7 +100,7 @@ pub fn Effects.new(experiment: Experiment, all_runs: Runs, amounts: Map<Text, Ra
   }
 
   samples = runs.wafers.map(run => run.filter_map(wafer => copy amounts.get(wafer.name)))
-  unknown = settings_with_no_pair(runs, experiment.settings.size)
+  unknown = settings_with_no_pair(runs.rows, experiment.settings.size, runs.pairs)
   prove every at in 0..experiment.settings.size {
     varies(runs.rows, at) == varies(rows_of(experiment.wafers), at)
   }

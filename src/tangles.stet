@@ -14,11 +14,14 @@ spec fn only_changed_with(rows: [Row], setting: Int, other: Int) -> Bool {
   }
 }
 
-// The setting varies, but has no fair pair.
-pub spec fn is_tangled(rows: [Row], setting: Int) -> Bool {
-  (any a in rows {
+pub spec fn varies(rows: [Row], setting: Int) -> Bool {
+  any a in rows {
     any b in rows { a.get(setting) != b.get(setting) }
-  }) and not has_pair(rows, setting)
+  }
+}
+
+pub spec fn is_tangled(rows: [Row], setting: Int) -> Bool {
+  varies(rows, setting) and not has_pair(rows, setting)
 }
 
 fn never_changes_without(rows: [Row], setting: Size, other: Size) -> Bool {
@@ -84,9 +87,20 @@ pub spec fn is_accurate(tangle: Tangle, rows: [Row], width: Size) -> Bool {
     }
 }
 
-pub fn varies_with_no_pair(rows: [Row], pairs: [Pair], setting: Size) -> Bool {
-  rows.any(row => row[setting] != rows[0][setting])
-    and not pairs.any(pair => pair.setting == setting)
+// Returns the settings that vary among the rows, but have none of these pairs.
+pub fn settings_with_no_pair(rows: [Row], width: Size, pairs: [Pair]) -> List<Size> {
+  require rows.all(row => row.size == width)
+  claim result.all_distinct(setting => setting)
+  claim every setting: Size {
+    result.has(setting)
+      == (varies(rows, setting) and not pairs.any(pair => pair.setting == setting))
+  }
+
+  List
+    .filled_by(width, at => Size(at))
+    .filter(
+      at => rows.any(row => row[at] != rows[0][at]) and not pairs.any(pair => pair.setting == at)
+    )
 }
 
 // `pairs` are the rows' fair pairs.
@@ -102,15 +116,7 @@ pub fn find(rows: [Row], width: Size, pairs: [Pair]) -> List<Tangle> {
         and pairs.all(pair => pair.setting != setting))
   }
 
-  var tangles = List<Tangle>()
-  for setting in 0..width {
-    invariant tangles.all_distinct(tangle => tangle.setting)
-      and every tangle in tangles { tangle.setting < setting }
-
-    if varies_with_no_pair(rows, pairs, setting) { tangles.push(tangle_of(rows, width, setting)) }
-  }
-
-  tangles
+  settings_with_no_pair(rows, width, pairs).map(setting => tangle_of(rows, width, setting))
 }
 
 // Every tangled setting is in just one of the groups, and no other setting is in any.
