@@ -71,18 +71,6 @@ pub fn apply(settings: [Setting], inherited: [Value?], overrides: [Suboption]) -
     }
   }
 
-  // The same two rules, key by key.
-  claim if succeeds {
-    every key in 0..settings.size {
-      override = override_of(overrides, key)
-      if override is none {
-        result[key] == inherited[key]
-      } else {
-        reads_as(settings[key], override, result[key])
-      }
-    }
-  }
-
   var values = copy inherited, is_given = List.filled(settings.size, false)
   for at, override in overrides {
     invariant every key in 0..settings.size {
