@@ -1,25 +1,26 @@
-// Turns the planned settings into wafers that can be added to the file, and works out what running
+// Turns the planned rows into wafers that can be added to the file, and works out what running
 // them would achieve.
 import ./comparisons { Pair, has_pair }
 import ./expansion { Experiment, Wafer }
 import ./findings { Runs, rows_of }
 import ./overrides { Partial }
-import ./suggestions { Suggestion, is_inseparable, is_within_limits }
+import ./suggestions { PlannedRow, is_inseparable, is_within_limits }
 import ./tangles { is_tangled }
 
-// `overrides` has a place for each setting, and is what the wafer's line gives.
-pub data Proposal { wafer: Wafer, overrides: Partial }
+// A planned row once it has a name and a recipe. `overrides` has a place for each setting, and is
+// what the wafer's line gives.
+pub data SuggestedWafer { wafer: Wafer, overrides: Partial }
 
 pub data Advice {
-  proposals: List<Proposal>,
-  runs: Runs,                 // Those of the recorded wafers and the proposed ones together.
+  suggested: List<SuggestedWafer>,
+  runs: Runs,                 // Those of the recorded wafers and the suggested ones together.
   gained: List<Pair>,         // The fair pairs among those runs that separate a tangled setting.
   stuck: List<Size>,          // The tangled settings that would still have none.
-  newly_tangled: List<Size>,  // The settings that only the proposed wafers would tangle.
+  newly_tangled: List<Size>,  // The settings that only the suggested wafers would tangle.
 }
 
 // Someone who runs the wafer's recipe with its overrides gets exactly the wafer's values.
-spec fn Proposal.runs_as_planned(self, experiment: Experiment) -> Bool {
+spec fn SuggestedWafer.runs_as_planned(self, experiment: Experiment) -> Bool {
   experiment.recipes.get(@wafer.recipe) is some(inherited)
     and inherited.size == @wafer.values.size
     and @overrides.size == @wafer.values.size
@@ -54,7 +55,7 @@ fn new_names(experiment: Experiment, count: Size) -> List<Text> {
   names
 }
 
-fn propose(experiment: Experiment, take wafer: Wafer) -> Proposal {
+fn with_overrides(experiment: Experiment, take wafer: Wafer) -> SuggestedWafer {
   claim result.wafer == old wafer and result.runs_as_planned(experiment)
 
   inherited = experiment.recipes.get(wafer.recipe) else panic("a wafer's recipe was expanded")
@@ -64,40 +65,39 @@ fn propose(experiment: Experiment, take wafer: Wafer) -> Proposal {
     overrides.push(if inherited[at] == value { none } else { value })
   }
 
-  Proposal { wafer, overrides }
+  SuggestedWafer { wafer, overrides }
 }
 
-// Gives each suggestion the recipe of the wafer that it came from.
-fn proposals_for(experiment: Experiment, runs: Runs, planned: [Suggestion]) -> List<Proposal> {
-  claim result.map(proposal => proposal.wafer.values)
-    == planned.map(suggestion => suggestion.values)
-  claim every proposal in result {
-    proposal.runs_as_planned(experiment) and not is_in_use(experiment, proposal.wafer.name)
+// Gives each planned row the recipe of the wafer that it came from.
+fn wafers_for(experiment: Experiment, runs: Runs, planned: [PlannedRow]) -> List<SuggestedWafer> {
+  claim result.map(extra => extra.wafer.values) == planned.map(row => row.values)
+  claim every extra in result {
+    extra.runs_as_planned(experiment) and not is_in_use(experiment, extra.wafer.name)
   }
 
-  claim result.all_distinct(proposal => proposal.wafer.name)
+  claim result.all_distinct(extra => extra.wafer.name)
 
   names = new_names(experiment, planned.size)
-  var proposals = List<Proposal>()
-  for at, suggestion in planned {
-    invariant proposals.size == at and every done, proposal in proposals {
-      proposal.wafer.name == names[done]
-        and proposal.wafer.values == planned[done].values
-        and proposal.runs_as_planned(experiment)
+  var suggested = List<SuggestedWafer>()
+  for at, row in planned {
+    invariant suggested.size == at and every done, extra in suggested {
+      extra.wafer.name == names[done]
+        and extra.wafer.values == planned[done].values
+        and extra.runs_as_planned(experiment)
     }
 
-    recipe = runs.wafers[suggestion.origin][0].recipe
-    proposals.push(propose(experiment, Wafer {
+    recipe = runs.wafers[row.origin][0].recipe
+    suggested.push(with_overrides(experiment, Wafer {
       name: names[at],
       recipe,
-      values: suggestion.values,
+      values: row.values,
     }))
   }
 
-  proposals
+  suggested
 }
 
-// What the proposals achieve is found afresh, just as it would be once they had been run.
+// What the new wafers achieve is found afresh, just as it would be once they had been run.
 pub fn Advice.new(experiment: Experiment, runs: Runs, tangled: [Size]) -> Advice {
   proved require runs.group(experiment.wafers)
   proved require every at: Size {
@@ -105,17 +105,16 @@ pub fn Advice.new(experiment: Experiment, runs: Runs, tangled: [Size]) -> Advice
   }
 
   // What a user would run is within the limits, including all that it inherits.
-  claim every proposal in result.proposals {
-    proposal.runs_as_planned(experiment)
-      and is_within_limits(experiment.settings, proposal.wafer.values)
+  claim every extra in result.suggested {
+    extra.runs_as_planned(experiment) and is_within_limits(experiment.settings, extra.wafer.values)
   }
 
   // Wafers that shared a name would be left out.
-  claim result.proposals.all_distinct(proposal => proposal.wafer.name)
-  claim every proposal in result.proposals { not is_in_use(experiment, proposal.wafer.name) }
+  claim result.suggested.all_distinct(extra => extra.wafer.name)
+  claim every extra in result.suggested { not is_in_use(experiment, extra.wafer.name) }
 
   // The comparisons that are promised are the fair ones for the tangled settings.
-  spec afterward = experiment.wafers + result.proposals.map(proposal => proposal.wafer)
+  spec afterward = experiment.wafers + result.suggested.map(extra => extra.wafer)
   claim result.runs.group(afterward) and result.runs.pair_fairly(afterward)
   claim result.gained == result.runs.pairs.filter(pair => tangled.has(pair.setting))
 
@@ -136,8 +135,8 @@ pub fn Advice.new(experiment: Experiment, runs: Runs, tangled: [Size]) -> Advice
   }
 
   planned = suggestions.suggest(experiment.settings, runs.rows, tangled)
-  proposals = proposals_for(experiment, runs, planned)
-  wafers = experiment.wafers + proposals.map(proposal => copy proposal.wafer)
+  suggested = wafers_for(experiment, runs, planned)
+  wafers = experiment.wafers + suggested.map(extra => copy extra.wafer)
   all_runs = Runs(wafers)
   gained = all_runs.pairs.filter(pair => tangled.has(pair.setting))
   stuck = tangled.filter(at => not gained.any(pair => pair.setting == at))
@@ -145,11 +144,11 @@ pub fn Advice.new(experiment: Experiment, runs: Runs, tangled: [Size]) -> Advice
     tangles.settings_with_no_pair(all_runs.rows, experiment.settings.size, all_runs.pairs)
   newly_tangled = tangled_afterward.filter(at => not tangled.has(at))
 
-  spec planned_rows = runs.rows + planned.map(suggestion => suggestion.values)
-  prove rows_of(wafers) == rows_of(experiment.wafers) + planned.map(suggestion => suggestion.values)
+  spec planned_rows = runs.rows + planned.map(row => row.values)
+  prove rows_of(wafers) == rows_of(experiment.wafers) + planned.map(row => row.values)
   prove every at in tangled {
     if has_pair(planned_rows, at) { has_pair(rows_of(wafers), at) }
   }
 
-  Advice { proposals, runs: all_runs, gained, stuck, newly_tangled }
+  Advice { suggested, runs: all_runs, gained, stuck, newly_tangled }
 }

@@ -1,7 +1,7 @@
 // Writes the report that the command prints.
 import printf
 import unicode
-import ./advice { Advice, Proposal }
+import ./advice { Advice, SuggestedWafer }
 import ./comparisons { Pair }
 import ./effects { Effects }
 import ./equipment { Setting }
@@ -216,15 +216,15 @@ fn effects_section(
 
 // Writes the wafer as a line that can be added to the laboratory's file. A rounded value would make
 // it a different wafer, which could be outside the limits or have no fair pair.
-fn wafer_line(settings: [Setting], proposal: Proposal) -> Text {
+fn wafer_line(settings: [Setting], extra: SuggestedWafer) -> Text {
   var overrides = List<Text>()
   for at, setting in settings {
-    if proposal.overrides[at] is some(value) {
+    if extra.overrides[at] is some(value) {
       overrides.push("{setting.name}={printing.exact_text(setting, value)}")
     }
   }
 
-  header = "wafer {proposal.wafer.name} = {proposal.wafer.recipe}"
+  header = "wafer {extra.wafer.name} = {extra.wafer.recipe}"
   if overrides.is_empty() { header } else { "{header}: {overrides.join(", ")}" }
 }
 
@@ -234,7 +234,7 @@ fn with_limits(printers: [Printer], positions: [Size]) -> List<Text> {
 
 fn advice_sections(printers: [Printer], settings: [Setting], advice: Advice) -> Text {
   gained = fair_comparisons(printers, advice.runs, advice.gained)
-  section("Suggested wafers", advice.proposals.map(proposal => wafer_line(settings, proposal)))
+  section("Suggested wafers", advice.suggested.map(extra => wafer_line(settings, extra)))
     + section("Fair comparisons that they would add", gained)
     + section("No wafer within the limits can separate", with_limits(printers, advice.stuck))
     + section(

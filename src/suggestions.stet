@@ -9,8 +9,9 @@ import ./expansion { Row }
 
 part proofs/suggestions
 
-// `origin` is the position of the row that it was derived from.
-pub data Suggestion { values: Row, origin: Size }
+// The full settings for an extra wafer, before advice.stet gives it a name and a recipe. `origin`
+// is the position of the row that it was derived from.
+pub data PlannedRow { values: Row, origin: Size }
 
 pub spec fn is_within_limits(settings: [Setting], values: [Value]) -> Bool {
   values.size == settings.size
@@ -87,9 +88,9 @@ type Plan {
   settings: List<Setting>,
   rows: List<Row>,
   tangled: List<Size>,
-  suggestions: List<Suggestion> = [],
+  planned: List<PlannedRow> = [],
 }
-  claim every suggestion in @suggestions { is_within_limits(@settings, suggestion.values) }
+  claim every row in @planned { is_within_limits(@settings, row.values) }
 
 // Returns `wanted` if it's allowed. Otherwise it prefers a value that's been run to one of the
 // limits themselves. It never returns `avoided`.
@@ -128,7 +129,7 @@ fn Plan.suggest(edit self, values: Row, origin: Size) {
   separated = @rows.filter_map(row => comparisons.only_difference(row, values))
   @tangled.retain(setting => not separated.has(setting))
   @rows.push(values)
-  @suggestions.push(Suggestion { values, origin })
+  @planned.push(PlannedRow { values, origin })
 }
 
 fn Plan.follow(edit self, walk: Walk) {
@@ -171,14 +172,13 @@ fn Plan.pair_with_outlier(edit self, at: Size) {
 }
 
 // `rows` are distinct, and `tangled` has the settings that vary among them but have no fair pair.
-pub fn suggest(settings: [Setting], rows: [Row], tangled: [Size]) -> List<Suggestion> {
+pub fn suggest(settings: [Setting], rows: [Row], tangled: [Size]) -> List<PlannedRow> {
   require rows.all(row => row.size == settings.size), tangled.all(at => at < settings.size)
-  claim every suggestion in result { is_within_limits(settings, suggestion.values) }
+  claim every row in result { is_within_limits(settings, row.values) }
 
   // Once they're run, each tangled setting has a fair pair, unless the limits rule that out.
   claim every at in tangled {
-    has_pair(rows + result.map(suggestion => suggestion.values), at)
-      or is_inseparable(settings, rows, at)
+    has_pair(rows + result.map(row => row.values), at) or is_inseparable(settings, rows, at)
   }
 
   var plan = Plan { settings, rows, tangled }
@@ -209,5 +209,5 @@ pub fn suggest(settings: [Setting], rows: [Row], tangled: [Size]) -> List<Sugges
     proof no_room_and_no_outlier(settings, rows, at)
   }
 
-  plan.suggestions
+  plan.planned
 }

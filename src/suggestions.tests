@@ -10,8 +10,8 @@ fn tangled_in(rows: [Row], width: Size) -> List<Size> {
 fn suggested(limits: Str, text: Str) -> Text {
   setting = read_setting("x", limits)
   rows = digit_rows(text)
-  suggestions = suggest(List.filled(3, setting), rows, tangled_in(rows, 3))
-  suggestions.map(extra => extra.values.map(value => text_of(setting, value)).join("")).join(" ")
+  planned = suggest(List.filled(3, setting), rows, tangled_in(rows, 3))
+  planned.map(row => row.values.map(value => text_of(setting, value)).join("")).join(" ")
 }
 
 test "settings that changed together take one wafer fewer than their number" {
@@ -56,7 +56,7 @@ test "the suggestions separate every setting that can be" (levels: Levels, allow
   settings = allowed.map(kind => read_setting("x", kind.limits))
   rows = Set.of(level_rows(levels)).keys()
   tangled = tangled_in(rows, 4)
-  extra = suggest(settings, rows, tangled).map(suggestion => copy suggestion.values)
+  extra = suggest(settings, rows, tangled).map(row => copy row.values)
   remaining = tangled_in(rows + extra, 4)
   positions = [0, 1, 2, 3]
   for at in tangled {
@@ -78,5 +78,5 @@ test "inside the limits, each wafer separates at least one setting" (levels: Lev
   tangled = tangled_in(rows, 4)
   extra = suggest(List.filled(4, read_setting("x", "0..3")), rows, tangled)
   expect extra.size <= tangled.size
-  expect tangled_in(rows + extra.map(suggestion => copy suggestion.values), 4).is_empty()
+  expect tangled_in(rows + extra.map(row => copy row.values), 4).is_empty()
 }

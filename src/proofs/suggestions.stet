@@ -24,10 +24,8 @@ spec fn Plan.has_room(self, at: Int) -> Bool {
 // pair.
 spec fn Plan.builds_on(self, earlier: Plan) -> Bool {
   @settings == earlier.settings
-    and earlier.suggestions.is_prefix_of(@suggestions)
-    and @rows
-      == earlier.rows
-        + @suggestions[earlier.suggestions.size..].map(suggestion => suggestion.values)
+    and earlier.planned.is_prefix_of(@planned)
+    and @rows == earlier.rows + @planned[earlier.planned.size..].map(row => row.values)
     and every at in earlier.tangled { @tangled.has(at) or has_pair(@rows, at) }
 }
 
