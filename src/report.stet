@@ -100,19 +100,29 @@ fn repeats(runs: Runs) -> List<Text> {
   runs.wafers.filter(wafers => wafers.size > 1).map(wafers => wafer_names(wafers))
 }
 
-// The setting, its two values with `between` them, and the wafers on each side.
-fn pair_cells(printers: [Printer], runs: Runs, pair: Pair, between: Str) -> List<Text> {
+fn both_sides(runs: Runs, pair: Pair) -> Text {
+  "{wafer_names(runs.wafers[pair.first])} vs {wafer_names(runs.wafers[pair.second])}"
+}
+
+// The setting, its two values with `between` them, and then `sides`, which names the wafers.
+fn pair_cells(
+  printers: [Printer],
+  runs: Runs,
+  pair: Pair,
+  between: Str,
+  take sides: Text,
+) -> List<Text> {
   printer = printers[pair.setting]
   first = printer.value_text(runs.rows[pair.first][pair.setting])
   second = printer.value_text(runs.rows[pair.second][pair.setting])
-  names = "{wafer_names(runs.wafers[pair.first])} vs {wafer_names(runs.wafers[pair.second])}"
-  [printer.setting.name, "{first} {between} {second}", names]
+  [printer.setting.name, "{first} {between} {second}", sides]
 }
 
 fn in_printed_order(pairs: [Pair]) -> List<Pair> { pairs.sorted_by(pair => pair.setting) }
 
 fn fair_comparisons(printers: [Printer], runs: Runs, pairs: [Pair]) -> List<Text> {
-  aligned(in_printed_order(pairs).map(pair => pair_cells(printers, runs, pair, "vs")))
+  ordered = in_printed_order(pairs)
+  aligned(ordered.map(pair => pair_cells(printers, runs, pair, "vs", both_sides(runs, pair))))
 }
 
 // Joins the settings' names as in "temp, time and gas".
@@ -174,19 +184,28 @@ fn change_cells(unit: Unit, effects: Effects, pair: Pair) -> List<Text> {
 // A list of wafers that's wider than this doesn't widen the other lines of effects.
 const max_padded_width = 40
 
+fn padded_sides(runs: Runs, pairs: [Pair]) -> List<Text> {
+  var column = pairs.map(pair => both_sides(runs, pair))
+  widths = column.map(sides => unicode.display_width(sides))
+  widest = widths.filter(width => width <= max_padded_width).max() else 0
+  for edit sides in column { sides = unicode.pad_end(sides, widest) }
+  column
+}
+
+// The comparisons and their changes are two tables side by side. As one table, every line would be
+// padded to the longest list of wafers.
 fn effect_lines(printers: [Printer], unit: Unit, effects: Effects) -> List<Text> {
   pairs = in_printed_order(effects.runs.pairs)
   changes = aligned(pairs.map(pair => change_cells(unit, effects, pair)))
-  var rows = pairs.map(pair => pair_cells(printers, effects.runs, pair, "to"))
 
-  // The wafers are the last cell, which `aligned` doesn't pad, so each change is joined to them.
-  widths = rows.map(row => unicode.display_width(row[2]))
-  widest = widths.filter(width => width <= max_padded_width).max() else 0
-  for at, change in changes {
-    rows[at][2] = "{unicode.pad_end(rows[at][2], widest)}  {change}"
+  var comparisons = List<List<Text>>()
+  for at, sides in take padded_sides(effects.runs, pairs) {
+    comparisons.push(pair_cells(printers, effects.runs, pairs[at], "to", sides))
   }
 
-  aligned(rows)
+  var lines = aligned(comparisons)
+  for at, change in changes { lines[at].add("  {change}") }
+  lines
 }
 
 fn noise_text(unit: Unit, noise: Noise?) -> Text {
