@@ -61,6 +61,8 @@ spec fn print_in_order(readings: Set<Ratio>, unrounded: Set<Ratio>, digits: Digi
 // `readings` has a setting's amounts in its unit, and `unrounded` those that are printed exactly.
 pub fn fewest_digits(readings: Set<Ratio>, unrounded: Set<Ratio>) -> Digits {
   claim print_in_order(readings, unrounded, result)
+
+  // The 4 is README.md's promise, and isn't `usual_digits` so that raising that fails the proof.
   claim every fewer in 4..result { not print_in_order(readings, unrounded, fewer) }
 
   rising = in_rising_order(readings)

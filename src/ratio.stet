@@ -176,6 +176,7 @@ spec fn Ratio.is_right_to_digits(self, exact: Ratio, kept: Int) -> Bool {
 
 // Rounds to `kept` significant digits, with halves away from zero.
 pub fn Ratio.rounded(self, kept: Digits = usual_digits) -> Ratio {
+  // The 4 is README.md's promise, and isn't `usual_digits` so that lowering that fails the proof.
   claim kept >= 4 and result.is_right_to_digits(self, kept)
 
   places = @places_for_rounding(kept)

@@ -58,7 +58,7 @@ fn left_out(printers: [Printer], experiment: Experiment, results: Results) -> Li
     + results_left_out(results)
 }
 
-fn outside_limits(printers: [Printer], experiment: Experiment) -> List<Text> {
+fn limit_warnings(printers: [Printer], experiment: Experiment) -> List<Text> {
   var lines = List<Text>()
   for wafer in experiment.wafers {
     for at, setting in experiment.settings {
@@ -287,7 +287,7 @@ pub fn write(experiment: Experiment, results: Results) -> Text {
   compared = experiment.wafers.size.with_noun("wafer", "wafers")
   "{compared} compared, {experiment.wafers_left_out.size.with_commas()} left out\n"
     + section("Left out", left_out(printers, experiment, results))
-    + section("Outside the limits, but still compared", outside_limits(printers, experiment))
+    + section("Outside the limits, but still compared", limit_warnings(printers, experiment))
     + section("Full settings", full_settings(printers, experiment))
     + section("Repeats, with the same full settings", repeats(runs))
     + section("Fair comparisons", or_none(fair_comparisons(printers, runs, runs.pairs)))

@@ -1,5 +1,4 @@
 // The C side of suboptions.stet.
-#define _GNU_SOURCE
 #include <stdlib.h>
 #include "stet.h"
 
