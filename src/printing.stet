@@ -5,41 +5,48 @@ import ./ratio { Digits, Ratio, usual_digits }
 import ./units { Dimension, Unit, known_units }
 
 // Returns none if the reading's digits never end, as those of 10 Pa don't in Torr.
-fn in_full(reading: Ratio, unit: Unit) -> Text? {
+fn full_text(reading: Ratio, unit: Unit) -> Text? {
   number = try reading.decimal()
   if unit.symbol.is_empty() { number } else { "{number} {unit.symbol}" }
 }
 
 fn with_symbol(rounded: Ratio, unit: Unit) -> Text {
-  in_full(rounded, unit) else panic("a rounded number is a decimal")
+  full_text(rounded, unit) else panic("a rounded number is a decimal")
 }
 
 fn in_any_exact_unit(amount: Ratio, dimension: Dimension) -> Text {
   for unit in known_units {
     if unit.dimension != dimension { continue }
-    if in_full(unit.reading_of(amount), unit) is some(text) { return text }
+    if full_text(unit.reading_of(amount), unit) is some(text) { return text }
   }
 
   panic("an amount is a decimal in the unit that it was read in")
 }
 
 // Whether a value escapes rounding. Choosing the digits and printing with them both go by this.
-type Form = unrounded(Text) | to_round(reading: Ratio, unit: read Unit)
+type Form =
+  | as_listed(Text)
+  | in_full(reading: Ratio, Text)
+  | to_round(reading: Ratio, unit: read Unit)
 
 fn Form.of_amount(unit: Unit, amount: Ratio) -> Form {
   reading = unit.reading_of(amount)
-  if in_full(reading, unit) is some(text) { :unrounded(text) } else { :to_round(reading, unit) }
+  if full_text(reading, unit) is some(text) {
+    :in_full(reading, text)
+  } else {
+    :to_round(reading, unit)
+  }
 }
 
 // A choice is printed as it's listed, and any other amount in its setting's unit.
 fn Form.of_value(setting: Setting, value: Value) -> Form {
   if setting.limits is :one_of(choices)
       and choices.first_where(listed => listed.value == value) is some(choice) {
-    return :unrounded(choice.term.text)
+    return :as_listed(choice.term.text)
   }
 
   match value {
-    :word(word) => :unrounded(word)
+    :word(word) => :as_listed(word)
     :amount(amount) => {
       unit = setting.unit else panic("a setting with an amount has a unit")
       Form.of_amount(unit, amount)
@@ -49,7 +56,7 @@ fn Form.of_value(setting: Setting, value: Value) -> Form {
 
 fn Form.printed(take self, digits: Digits) -> Text {
   match take self {
-    :unrounded(text) => text
+    :as_listed(text) | :in_full(_, text) => text
     :to_round(reading, unit) => with_symbol(reading.rounded(digits), unit)
   }
 }
@@ -71,7 +78,8 @@ pub fn Printer.new(setting: Setting, values: [Value]) -> Printer {
   for value in Set.of(stated + values) {
     :amount(amount) = value else continue
     match Form.of_value(setting, value) {
-      :unrounded(_) => unrounded.add(unit.reading_of(amount))
+      :as_listed(_) => unrounded.add(unit.reading_of(amount))
+      :in_full(reading, _) => unrounded.add(reading)
       :to_round(reading, _) => readings.add(reading)
     }
   }
@@ -100,7 +108,7 @@ pub fn stated_texts(limits: Limits, end_text: fn(Value) -> Text) -> List<Text> {
 // This reads back as the same value, so it takes another unit where the setting's would round.
 pub fn exact_text(setting: Setting, value: Value) -> Text {
   match Form.of_value(setting, value) {
-    :unrounded(text) => text
+    :as_listed(text) | :in_full(_, text) => text
     :to_round(reading, unit) => in_any_exact_unit(unit.amount_of(reading), unit.dimension)
   }
 }
