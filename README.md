@@ -1,14 +1,16 @@
 # Wafer Experiment Confound Finder
 
-Expands a laboratory's inherited process recipes, and shows which wafers form fair comparisons and which settings always changed together. It then suggests a few extra wafers, within the equipment's limits, that would separate those settings. If the file has measured results, it also shows what each fair comparison did to them.
+This command is for researchers who record each test wafer as a base recipe with a few overrides. It works out every wafer's full settings, and shows which wafers form fair comparisons and which settings always changed together. It then suggests a few extra wafers, within the equipment's limits, that would separate those settings. If you add measured results, it also shows what each fair comparison did to them.
+
+## Your first lot
+You need Linux with glibc, whose `getsubopt` splits the overrides, and a C compiler. Build the program, and run it on the example:
 
     stet build
     tmp/main examples/oxide.txt
 
-It needs Linux with glibc, whose `getsubopt` splits the overrides, and a C compiler to build. Keep the folder main.foreign beside the program. With no file, it reads standard input.
+With no file, it reads standard input. If you move the program, keep the folder main.foreign beside it.
 
-## An example
-examples/oxide.txt has:
+The example lists the equipment's limits, two recipes and six wafers:
 
 ```
 # PECVD oxide, lot 7
@@ -64,24 +66,16 @@ Fair comparisons that they would add
   pressure  1200 mTorr vs 900 mTorr  W04 vs S1
 ```
 
-A *fair pair* differs in exactly one of its full settings. A setting is *tangled* if it varies but has no fair pair. Once you've run a suggested wafer, add its line to the file.
-
-A setting with a fair pair may still have values that are in none, as when 450 °C and 600 W were only ever run together. "Values with no fair comparison" then lists each of those with its wafers. No wafers are suggested for them, and they don't change the exit code.
-
-If a setting was outside its limits on every wafer, the suggestions move it inside, which can tangle it. The report then ends with "Settings that the suggested wafers would tangle". That changes neither the exit code nor the suggestions, so separating those settings takes a second round, if the limits allow it.
+A *fair pair* is two wafers that differ in exactly one of their full settings. A setting is *tangled* if it varies but has no fair pair. Once you've run a suggested wafer, add its line to the file.
 
 | Exit code | Meaning |
 |-|-|
 | 0 | Every wafer was compared, and nothing was left out |
-| 1 | The report was printed, but a wafer, a recipe or a result was left out, as above |
+| 1 | The report was printed, but a wafer, a recipe or a result was left out, as W06 is here |
 | 2 | The file or one of its lines couldn't be understood, so there's no report |
 | 3 | The report couldn't be written |
 
-## The file
-It's UTF-8 text, and its lines may come in any order. Names are single words in any script, such as `온도`, and case matters. A comment is a line that begins with `#`, or follows a `#` that stands alone.
-
-On a wafer's or a recipe's line, a comment that has a comma, then a setting's name, then `=` counts as an unreadable override at the end of the list. So a wafer with `target=Ti # 2, time=30s` is left out. Other comments are ignored, so `target=Ti # 2` alone still reads as Ti, as does `target=Ti # 2, tiem=30s`. To keep the 2, write `Ti #2`.
-
+## Writing the file
 | Line | Meaning |
 |-|-|
 | `setting NAME: LOW .. HIGH UNIT` | A setting and its limits. `~` may stand for `..`, and each end may have its own unit |
@@ -92,17 +86,9 @@ On a wafer's or a recipe's line, a comment that has a comma, then a setting's na
 | `measure NAME: UNIT` | A measurement, whose unit is optional. It can't have a setting's name, or another measurement's |
 | `result WAFER: KEY=VALUE, …` | A wafer's results, with measurements as the keys |
 
-A power of ten can be written as `5E-6`, `5x10^-6` or `5x10⁻⁶`. The times sign may be `x`, `X`, `×` or `*`, and may have spaces around it. Every rule for exponents covers all of these. No unit can begin with such a power, so `measure n: x10¹⁵/cm²` stops the run. `5x10mm` has no exponent, so it can be a label.
+The file is UTF-8 text, and its lines may come in any order. Names are single words in any script, such as `온도`, and case matters. A comment is a line that begins with `#`, or follows a `#` that stands alone.
 
-A range's ends share a unit but never an exponent. If the upper end has an exponent, the lower end needs its own exponent or unit, unless it's zero. So `1~5E15 /cm2` stops the run, while `1E15~5E15 /cm2` and `0~5E15 /cm2` are read, and `1 /cm2 ~ 5E15 /cm2` really begins at 1.
-
-A dash doesn't make a range. If a setting's only choice would be a valid range with `..` for one of its dashes, as `200-450 C` would, the run stops. `1E-6 Torr`, `1E15 cm-2` and `1-2 | 3-4` are read as choices.
-
-If only the last choice has a unit, and a space comes before that unit, every bare number among the choices takes it. So `30 | 60 | 90 s` reads and prints as `30 s | 60 s | 90 s`, and `time=60` then has no unit. `off | 50 | 100 W` shares its unit too, while `1 | 2 | 2A` and `30 | 60 s | 1 min` don't. Any one word counts as a unit, even in `1 | 2 | 3 spare`. If the last choice has an exponent, each number that takes its unit needs its own, unless it's zero. So `1 | 2 | 5E15 /cm2` stops the run, while `0 | 1E15 | 5E15 /cm2` is read.
-
-A number with no unit may be a label, so it has to be written as its choice is. With `2.9 | 2.10`, `mask=2.1` is unreadable. `mask=2.2` equals neither choice, so it's only outside the limits, and is compared as a number: an unlisted 2.2 and 2.20 count as the same. Quantities with units match by amount.
-
-A value needs a unit if its limits have one. These convert, and any other unit, such as rpm or %, matches only itself. Forms such as ℃, ㎛ and cm² work too.
+A value needs a unit if its limits have one. The units in each row below convert to each other, and any other unit, such as rpm or %, matches only itself. Forms such as ℃, ㎛ and cm² work too, and a power of ten can be written as `5E-6`, `5x10^-6` or `5x10⁻⁶`.
 
 | Quantity | Units |
 |-|-|
@@ -118,20 +104,7 @@ A value needs a unit if its limits have one. These convert, and any other unit, 
 | Ramp and film rates | °C/s, °C/min (also with C or K); nm/s, nm/min, Å/s, Å/min |
 | Angle | deg (°) |
 
-## How values are printed
-A setting's values are printed in the unit of its limits, or in the first if they have several. A measurement's results are printed in its declared unit.
-
-- A value whose digits end in that unit is printed in full, so 1.234567 Torr is `1234.567 mTorr`.
-- Any other is rounded to four significant digits, with no zeros at the end of its decimals. So 100 s is `1.667 min`, 20 Pa is `150 mTorr`, and 0.0001 Pa is `7.501e-7 Torr`.
-- A range's upper end is printed in the same way, so `5 mTorr ~ 50 Pa` is quoted as `5 mTorr .. 375 mTorr`.
-- A setting gets more digits where four won't do: the fewest at which every smaller amount prints as less than every larger one, among its values on compared wafers and its range's ends or its choices. All its rounded values get that many, throughout the report, so beside 1.5 Torr, 200 Pa is `1500.1 mTorr`. Results always get four.
-- A choice is printed just as it's listed, and a quantity that isn't among the choices like any other value.
-- "Left out" quotes an override or a result as it was written.
-- A suggested wafer's line is never rounded, since that could put the wafer outside the limits or lose its fair pair. It has another unit where it needs one, so it says `pressure=20 Pa` where the rest of the report says `150 mTorr`.
-
-Comparisons, limits and effects all use the exact values. So two different results can print alike, and a rounded value that you copy into the file isn't the one that it came from.
-
-## Results and effects
+## Adding results
 Add these lines to the example:
 
 ```
@@ -159,24 +132,47 @@ Effects on thickness
   Effect unknown for: temp, pressure, carrier
 ```
 
-Results are read as overrides are, with the same units and the same rule on comments, but have no limits. A wafer's result lines count as one list, so each measurement can be given only once. Any problem leaves out all of that wafer's results, and the first is listed under "Left out". The wafer itself is still compared. Results for a wafer that isn't compared are listed there too. A measurement with no usable result isn't printed.
+Results are written as overrides are, but have no limits. Any problem leaves out all of that wafer's results, though the wafer itself is still compared.
 
-- Each fair comparison that's measured on both sides has a line, which goes from the lower value to the higher. Choices rank as they're listed, below any unlisted value.
-- The column of wafers is padded only to its widest entry of at most 40 columns. A wider one is printed whole, with two spaces after it.
-- The change is the second side's mean minus the first's.
-- The noise s is pooled over all groups of repeats, paired or not. Its df adds up each measured group's measured wafers less one, and s² is the sum of squared distances from each group's own mean, divided by df. If df or s is zero, the noise is unknown, and lines end at the change.
-- The margin is t × s × √(1/a + 1/b), for sides with a and b measured wafers. For df 1 to 5, t is 12.71, 4.30, 3.18, 2.78 and 2.57. It's 2.45 from df 6, 2.23 from 10, and 2.09 from 20.
-- A change is beyond noise if its size exceeds the margin before any rounding, even if the two print alike.
-- Changes, margins and noise are differences in the declared unit, rounded to four significant digits, with halves away from zero.
-- "Effect unknown for" names the settings that vary but have no line.
+Each fair comparison that's measured on both sides has a line, which goes from the lower value to the higher. The change is the second side's mean minus the first's. The noise is the spread among repeats, and gives each change a 95% margin. A change is beyond noise if its size exceeds that margin. "Effect unknown for" names the settings that vary but have no line.
+
+## What else a report may say
+These sections appear only when they're needed, and don't change the exit code.
+
+- "Outside the limits, but still compared" warns of each such value. The wafer may really have been run that way.
+- "Values with no fair comparison" lists each value that's in no fair pair, though its setting has one, as when 450 °C and 600 W were only ever run together. No wafers are suggested for these.
+- "No wafer within the limits can separate" names the tangled settings that the limits leave no room to pair.
+- "Settings that the suggested wafers would tangle" comes last. If a setting was outside its limits on every wafer, the suggestions move it inside, which can tangle it. Separating it takes a second round.
+
+## Fine points
+NOTES.md has the rarer rules, and the formulas for the noise and the margin.
+
+- Choices can share the last one's unit, so `30 | 60 | 90 s` reads as `30 s | 60 s | 90 s`.
+- An exponent is never shared. `1~5E15 /cm2` and `1 | 2 | 5E15 /cm2` stop the run, so write `1E15~5E15 /cm2`.
+- A dash doesn't make a range. `200-450 C` stops the run, so write `200 .. 450 C`.
+- A number with no unit may be a label, so it has to be written as its choice is. With `2.9 | 2.10`, `mask=2.1` is unreadable.
+- A choice is printed just as it's listed. Any other value is printed in the first unit of its setting's limits, and a result in its measurement's unit.
+- A value whose digits end in that unit is printed in full. Any other is rounded to four significant digits, so 100 s is `1.667 min`. A setting gets more digits where four wouldn't keep its values and limits in order.
+- A suggested wafer's line is never rounded, since that could put the wafer outside the limits or lose its fair pair. So it may say `pressure=20 Pa` where the rest of the report says `150 mTorr`.
 
 ## Limits
-- A suggestion knows only the stated limits, so it may use one such as 0 W. Check that it makes sense before you run it.
+**What the report can tell you**
+- A suggestion knows only the stated limits, so it may use one such as 0 W. Check that it makes sense before you run it. The suggestions aren't always the fewest possible.
+- A fractional factorial design counts as tangled, though a regression could separate its factors if their effects add up.
 - The noise assumes that all groups of repeats spread alike. If they don't, quiet repeats can make a noisy comparison look beyond noise.
-- A temperature is never read as a difference. With `measure rise: K`, a result of `5C` is 278.15 K.
+- Comparisons, limits and effects all use the exact values. So two different results can print alike, and a rounded value that you copy into the file isn't the one that it came from.
+
+**What may not be read as you meant it**
 - `5x10-5Torr` and `5x10^(-5)Torr` are read as 5 in an unknown unit, so a range that ends in one can get a useless suggestion. Write `5E-5Torr` or `5x10^-5Torr` instead.
 - `1 | 2 | 5E15`, with no unit, is read as 1, 2 and 5E15. If all three have the exponent, write `1E15 | 2E15 | 5E15`.
 - `1-5E15 /cm2` and `450-200 C` are each read as a single choice, so a wafer with any other value is left out. Write `1E15 .. 5E15 /cm2` and `200 .. 450 C` instead.
+- `target=Ti # 2` is read as Ti with a comment. To keep the 2, write `Ti #2`. A comment that goes on to set another setting, as in `target=Ti # 2, time=30s`, gets the wafer left out, but one with a mistyped name is ignored.
+- A temperature is never read as a difference. With `measure rise: K`, a result of `5C` is 278.15 K.
+- A number has no thousands separators, and its exponent is at most 999 either way.
+
+**Large lots**
+
+Every two wafers are compared, so the time grows with the square of their number. With 30 settings, 1,000 wafers take under a second and 5,000 about 10 s. Each fair pair has a line, so 2,000 wafers that all differ in just one setting print 2 million lines, and need about 650 MB. A measurement on all of them adds as many lines again, which takes about six times as long and up to 1 GB.
 
 ## What's proved
 The proofs cover the runs that finish, and don't rule out a crash. Every rule below also relies on these jobs, which are only tested:
@@ -200,27 +196,27 @@ The numbers in the headings are those of the rules in NOTES.md.
 - Two values count as the same exactly when they were read as the same word or the same number.
 - Converting between units rounds nothing, so two quantities count as the same exactly when they convert to the same number.
 
-**Comparisons (1, 5, 8)**
+**Comparisons (1, 5, 6)**
 - Wafers are grouped as repeats exactly when their full settings are the same.
 - Two wafers are set against each other exactly when they differ in just the setting that's named.
 - A setting is tangled exactly when it varies and has no fair pair, and each tangled setting is in just one group. A group has exactly the settings that always changed together, and names exactly the other settings that changed whenever they did.
 - A value is listed as having no fair comparison exactly when a compared wafer has it, and its setting has fair pairs but none with that value. It's listed with exactly the compared wafers that have it, in file order. So each value of a setting that varies is in a fair comparison, or is listed, or its setting is tangled.
 
-**Suggestions (6, 7, 9)**
+**Suggestions (7, 8)**
 - A suggested wafer's recipe, with the overrides that are chosen for it, gives every setting a value that's between the two ends of its limits, or is one of its choices. That its printed line says the same is only tested.
 - Each suggested wafer has a name that no other wafer has, though a result line may already use it.
 - Once the suggested wafers are run, each setting that the report calls tangled has a fair pair, or else it's listed as one that no wafer can separate. It's only listed there if no new wafers within the limits could give it a pair, either with each other or with a wafer that's compared.
 - A setting is listed as one that they would tangle exactly when it isn't tangled now, but would be once they had all been run. So any setting that's then tangled was on that list, or on the list of those that no wafer can separate.
 - The comparisons that they would add are exactly the fair pairs that the tangled settings would then have.
 
-**Results and effects (10, 12)**
+**Results and effects (2, 9)**
 - Each wafer that a result line names has its results either accepted or listed as left out, and never both. Only a compared wafer's are accepted. Deciding whether to accept them, and putting each result under its measurement, are only tested.
 - Under a measurement, two wafers are set against each other exactly when both have an accepted result for it and they differ in just the setting that's named. Each side has exactly the measured wafers with its full settings.
 - A setting's effect is called unknown exactly when it varies among the compared wafers and has no such pair.
 - A result can be converted if its unit is of its measurement's kind, and not otherwise. Converting it rounds nothing. That the whole report is the same in any units is only tested.
 - Comparing a change with its margin rounds nothing. Working out the change, the noise and the margin, rounding the last two for printing, and choosing which side comes first are only tested.
 
-**Printed values (13, 15)**
+**Printed values (11, 12)**
 - A setting's value or a result is converted to its printed unit with nothing lost. If it's then rounded, it's off by at most a half in the last significant digit that's kept, and at least four are kept. Choosing the unit, deciding whether to round, and writing out the digits are only tested.
 - Among the amounts that were gathered for a setting, the number of digits that's chosen leaves every smaller one less than every larger one, and no fewer, from four up, would do. Choosing it changes neither the setting's unit nor its limits. Gathering the compared values and the limits, and using those digits throughout the report, are only tested.
 
@@ -228,15 +224,14 @@ The numbers in the headings are those of the rules in NOTES.md.
 The program stops if the C code names a key that doesn't exist, if a wafer or a recipe doesn't have one place for each setting, or if a setting's amounts aren't in order once they've been sorted. Only a bug could cause any of those.
 
 ## What's only tested
-- Reading the file, its numbers and its limits, and the C code. Splitting overrides, reading limits and following chains of recipes from the file's text are each compared with a plain model on generated input, and so are finding the wafers among comments and line endings, and finding the comments that look like overrides.
-- That choices with different digits are told apart or refused, that a bare number has to be written as its choice is, that equal quantities are the same choice, that choices share a unit, and that a choice is printed as it's listed.
-- That a power of ten is the same amount however it's written (16), and which choices stop the run for an exponent or a dash. Each is tried on generated input.
-- The table of units. Every spelling of every unit is in a test, as is that an amount that's written for a suggestion reads back the same.
-- That a value is printed in full if its digits end in its unit (14), and otherwise as the nearest digits. Generated amounts are tried at four digits between every two units that convert, and whole reports on very close values are compared with a plain model's.
-- Printing. The printed pairs, repeats, tangles, values with no fair comparison and warnings, and which wafers are left out, are compared with a plain model's on generated files. So are the tangles and those values for every way that three wafers can differ in four settings.
-- That a suggested wafer's printed line reads back as that wafer. The lines are pasted back into generated files that have units, inherited recipes and values outside the limits, and into files with odd names, units and choices. On the generated files, the next report has to call tangled just the settings that the first one warned of.
-- That the suggestions take at most one wafer for each tangled setting, if the recorded wafers are within the limits. They aren't always the fewest possible.
-- The printed effects, with their order, changes, margins, noise, verdicts and padding, are compared with a plain model's on generated files. So is gathering a wafer's result lines into one list. Rounding is tried on each side of a half.
-- That results, readable or not, change nothing else in the report (11), and that writing them in other units changes nothing at all (12). Both are tried on generated files.
+Besides the jobs that are named above, these are only tested. Most are also tried on generated input, against a plain model where there is one.
 
-Every two wafers are compared, so the time grows with the square of their number. With 30 settings, 1,000 wafers take under a second and 5,000 about 10 s. Each fair pair has a line, so 2,000 wafers that all differ in just one setting print 2 million lines, and need about 650 MB. A measurement on all of them adds as many lines again, which takes about six times as long and up to 1 GB.
+- The tests check how the file is read, including its comments, line endings, numbers, ranges and choices, and how the C code splits the overrides.
+- They try every spelling of every unit, and every way to write a power of ten (2).
+- They compare the printed pairs, repeats, tangles, warnings, unpaired values, effects and left-out wafers with those of plain models.
+- They check that a value is printed in full if its digits end in its unit (11), and that very close values get the right digits throughout the report.
+- They paste the suggested lines back into the file. Each has to read back as that wafer (7), and the next report has to call tangled just the settings that the first one warned of.
+- They check that the suggestions take at most one wafer for each tangled setting, if the recorded wafers are within the limits.
+- They check that results change nothing else in the report (10), and that writing them in other units changes nothing at all (2).
+
+To run the proofs and the tests, use `stet prove --thorough` and `stet test --thorough --scripts`. Each module's tests are beside it in src/. The tests of whole reports are in src/subjects/, and the plain models that they use are in src/models/.
