@@ -33,6 +33,7 @@ fn in_rising_order(readings: Set<Ratio>) -> List<Ratio> {
 
   // A sort's claim needs a comparison that's proved to return, so the order is checked instead.
   for at in 1..rising.size {
+    // Checking neighbors is enough to put every two readings so far in order.
     invariant every high in 0..min(at, rising.size) {
       every low in 0..high { is_less(rising[low], rising[high]) }
     }
