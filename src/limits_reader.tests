@@ -248,3 +248,8 @@ test "other choices with a dash stay as they are" {
     each("1E-6 Torr", "1E-6", "1E15 cm-2", "-5 V", "-", "n-type", "1W-2V", "1-2-3", "1-2 | 3-4")
   expect limits_of(limits) == limits
 }
+
+test "choices with two faults are refused for the one that's checked first" {
+  expect limits_of("| 1 | 5E15 /cm2") fails BadLimits.choices_exponent
+  expect limits_of("2.1 | 2.10 |") fails BadLimits.no_limits
+}
