@@ -24,7 +24,7 @@ These are the rules that neither SPEC.md nor README.md gives.
 - Bytes that aren't UTF-8 are ignored in a comment, make an override, a measured value or a base's name unreadable, and stop the run anywhere else.
 
 ### Numbers and units
-- A typeset minus or a dash reads as `-` in any quantity, so `−1` is the choice `-1`.
+- A typeset minus or a dash reads as `-` in any quantity, so `−1` is the choice `-1`. That's the only way to respell a bare choice, so `-1.0` isn't `-1`, and neither `1e3` nor `1x10^3` is `1E3`.
 - In a power of ten, the times sign may be `x`, `X`, `×` or `*`, with or without spaces, and a raised exponent may have a plain sign, as in `5x10-³`. Every rule for exponents covers all of these. A number can't have two exponents. `5x10mm` has none, so it can be a label.
 - A unit can't begin with a number or a power of ten, or hold a space or a comma. So a measurement in `5 nm`, `1/s`, `x10¹⁵/cm²`, `ohm cm` or `nm,um` stops the run. `measure index:` has no unit.
 - 도, C and F always convert as temperatures, and C and F print as °C and °F. A tilt whose limits are in 도 is compared and printed in 도, but a wafer that gives it in ° is left out, and so is the reverse.
