@@ -15,7 +15,7 @@ import ./tangles { Tangle }
 import ./units { Unit }
 import ./unpaired
 
-fn wafer_names(wafers: [Wafer]) -> Text { wafers.map(wafer => copy wafer.name).join(", ") }
+fn wafer_names(wafers: [Wafer]) -> Text { wafers.map(wafer => wafer.name[..]).join(", ") }
 
 // A section with no lines isn't printed.
 fn section(title: Str, lines: [Text]) -> Text {
